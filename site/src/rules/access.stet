@@ -1,0 +1,90 @@
+// The second rule: each passenger touches free floor that's connected to a door, both when it
+// boards and when it leaves.
+//
+// Nobody makes way for anybody. So to board, a passenger has to get past everyone who rides its
+// first stretch, and to leave, everyone who rides its last.
+import ./aisle { Aisle, ends_beside, is_walk }
+import ./grid { Cell }
+import ./passenger { Passenger, Ride }
+import ./plan { Plan }
+
+pub type Errand = boarding | leaving
+
+// The stretch whose passengers have to be got past.
+pub fn Errand.stretch(self, ride: Ride) -> Int {
+  match self {
+    :boarding => ride.boards
+    :leaving => ride.last_stretch()
+  }
+}
+
+pub fn Errand.stop(self, ride: Ride) -> Int {
+  match self {
+    :boarding => ride.boards
+    :leaving => ride.leaves
+  }
+}
+
+pub fn aisle_along(plan: Plan, stretch: Int) -> Aisle { Aisle(plan.car, plan.taken(stretch)) }
+
+spec fn reaches_a_door(plan: Plan, passenger: Passenger, stretch: Int) -> Bool {
+  any walk: List<Cell> {
+    is_walk(plan.car, plan.taken(stretch), walk) and ends_beside(walk, passenger.cells())
+  }
+}
+
+// The way from a door to this passenger's side, or none if it's boxed in or has no seat.
+pub fn way_to(plan: Plan, passenger: Passenger, errand: Errand) -> List<Cell>? {
+  spec stretch = errand.stretch(passenger.ride)
+  claim (result is not none) == reaches_a_door(plan, passenger, stretch)
+  claim if result is some(walk) {
+    is_walk(plan.car, plan.taken(stretch), walk) and ends_beside(walk, passenger.cells())
+  }
+
+  aisle_along(plan, errand.stretch(passenger.ride)).walk_to(passenger.cells())
+}
+
+pub data Blockage { who: Size, errand: Errand }
+
+// Each time that a seated passenger can't get on or off.
+pub fn blockages(plan: Plan) -> List<Blockage> {
+  claim every blockage: Blockage {
+    result.has(blockage)
+      == (blockage.who < plan.passengers.size
+        and is_blocked(plan, plan.passengers[blockage.who], blockage.errand))
+  }
+
+  var found = List<Blockage>()
+  for who, passenger in plan.passengers {
+    if is_blocked(plan, passenger, :boarding) { found.push(Blockage { who, errand: :boarding }) }
+    if is_blocked(plan, passenger, :leaving) { found.push(Blockage { who, errand: :leaving }) }
+  }
+
+  found
+}
+
+fn is_blocked(plan: Plan, passenger: Passenger, errand: Errand) -> Bool {
+  claim result
+    == (passenger.seat is not none
+      and not reaches_a_door(plan, passenger, errand.stretch(passenger.ride)))
+
+  passenger.seat is not none and way_to(plan, passenger, errand) is none
+}
+
+// Everyone has a seat, and can get on and off. Every Plan keeps the first rule already.
+pub fn is_solved(plan: Plan) -> Bool {
+  claim result == every passenger in plan.passengers {
+    passenger.seat is not none
+      and reaches_a_door(plan, passenger, passenger.ride.boards)
+      and reaches_a_door(plan, passenger, passenger.ride.leaves - 1)
+  }
+
+  plan.passengers.all(it => it.seat is not none) and is_passable(plan)
+}
+
+// Nobody who has a seat so far is boxed in.
+pub fn is_passable(plan: Plan) -> Bool {
+  plan.passengers.all(
+    it => not is_blocked(plan, it, :boarding) and not is_blocked(plan, it, :leaving)
+  )
+}
