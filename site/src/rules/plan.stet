@@ -24,6 +24,24 @@ pub fn Plan.new(car: Car, passengers: [Passenger]) -> Plan {
   Plan { car, passengers: passengers.map(it => it.at(none)) }
 }
 
+// Seats each passenger where it asks to be, and leaves it on the platform if that's refused.
+pub fn Plan.as_asked(car: Car, passengers: [Passenger]) -> Plan {
+  var plan = Plan(car, passengers)
+  for who, passenger in passengers {
+    if passenger.seat is some(seat) and car.contains(seat.pivot) { _ = plan.seat(who, seat) }
+  }
+
+  plan
+}
+
+// Adds a passenger to the platform, and returns its number.
+pub fn Plan.admit(edit self, passenger: Passenger) -> Size {
+  @passengers.push(passenger.at(none))
+  @passengers.size - 1
+}
+
+pub fn Plan.dismiss(edit self, who: Int) -> Passenger { @passengers.remove(who) }
+
 // Why this passenger can't have this seat, or none if it can.
 pub fn Plan.refusal(self, who: Int, seat: Seat) -> Refusal? {
   require 0 <= who < @passengers.size
