@@ -1,22 +1,22 @@
-// The shapes that commuters come in.
+// The line's regulars. There's one of each species, so each has a name as well as a shape.
 import ./grid { Cell }
 
 // A sketch has a word for each row. `#` is part of the dinosaur, and so is `O`, which it turns
 // about.
-pub table Species    | label: Str           | sketch: Str {
-  compsognathus      | "Compsognathus"      | "O#"
-  velociraptor       | "Velociraptor"       | "#. O#"
-  pachycephalosaurus | "Pachycephalosaurus" | "#O#"
-  triceratops        | "Triceratops"        | "O# ##"
-  parasaurolophus    | "Parasaurolophus"    | "##. .O#"
-  pteranodon         | "Pteranodon"         | "#. O# #."
-  gallimimus         | "Gallimimus"         | "..# #O#"
-  ankylosaurus       | "Ankylosaurus"       | "#.# #O#"
-  tyrannosaurus      | "Tyrannosaurus"      | "#.. #.. O##"
-  stegosaurus        | "Stegosaurus"        | ".##. #O##"
-  kentrosaurus       | "Kentrosaurus"       | "..#. ##O# ..#."
-  diplodocus         | "Diplodocus"         | "#... #O## ...#"
-  brachiosaurus      | "Brachiosaurus"      | "##.# #O##"
+pub table Species    | commuter: Str | label: Str           | sketch: Str {
+  compsognathus      | "Pip"         | "Compsognathus"      | "O#"
+  velociraptor       | "Val"         | "Velociraptor"       | "#. O#"
+  pachycephalosaurus | "Boris"       | "Pachycephalosaurus" | "#O#"
+  triceratops        | "Trish"       | "Triceratops"        | "O# ##"
+  parasaurolophus    | "Percy"       | "Parasaurolophus"    | "##. .O#"
+  pteranodon         | "Terry"       | "Pteranodon"         | "#. O# #."
+  gallimimus         | "Gail"        | "Gallimimus"         | "..# #O#"
+  ankylosaurus       | "Hank"        | "Ankylosaurus"       | "#.# #O#"
+  tyrannosaurus      | "Rex"         | "Tyrannosaurus"      | "#.. #.. O##"
+  stegosaurus        | "Stella"      | "Stegosaurus"        | ".##. #O##"
+  kentrosaurus       | "Ken"         | "Kentrosaurus"       | "..#. ##O# ..#."
+  diplodocus         | "Dot"         | "Diplodocus"         | "#... #O## ...#"
+  brachiosaurus      | "Brenda"      | "Brachiosaurus"      | "##.# #O##"
 }
 
 const shapes: List<List<Cell>> = Species.all.map(species => read_sketch(species.sketch))
