@@ -1,4 +1,10 @@
 @import "stet/look";
+@import "./css/page.css";
+@import "./css/scene.css";
 @import "./css/dinosaur.css";
 
 @palette { color: #1f6f5c; gray: warm }
+
+:root {
+  --font-heading: Rockwell, "Roboto Slab", Georgia, "DejaVu Serif", serif;
+}

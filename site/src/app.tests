@@ -1,3 +1,9 @@
 import test_tabs { css, open_tab }
 
-test "every regular is drawn" with test_tabs { expect open_tab("/").count(css(".dinosaur")) == 13 }
+with test_tabs
+
+test "the first train's commuters wait on the platform with their tickets" {
+  tab = open_tab("/")
+  expect tab.texts(css(".ticket")) == ["Terry A→B", "Val A→B", "Percy A→C", "Hank B→C"]
+  expect tab.count(css(".tile")) == 15 and tab.count(css(".door")) == 1
+}

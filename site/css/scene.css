@@ -1,0 +1,42 @@
+/* The scene is a picture of a sunny morning, so it keeps its colors in dark mode. */
+.scene {
+  display: block;
+  width: 100%;
+  height: 100%;
+  outline: none;
+  user-select: none;
+  -webkit-user-select: none;
+
+  text { text-anchor: middle }
+
+  .grass { fill: #a9cc7e }
+  .stone { fill: #c5c3ae; stroke: #93927e; stroke-width: 2 }
+  .tuft { fill: none; stroke: #7cab5b; stroke-width: 3; stroke-linecap: round }
+  .ballast { fill: #b9ae98 }
+  .sleepers { stroke: #84664c; stroke-dasharray: 28 44 }
+  .rails { stroke: #5d6268; stroke-width: 12 }
+
+  .slab { fill: #ece2cd; stroke: #b9ac92; stroke-width: 4 }
+  .edge { stroke: #f2c23e; stroke-width: 10; stroke-dasharray: 44 10 }
+  .station-name { fill: #7d6f55; font: 700 27px var(--font-heading); letter-spacing: 0.16em; text-transform: uppercase }
+  .ticket { fill: #3c342a; font-size: 21px; font-weight: 700 }
+  .ticket tspan { fill: #6b5f4b; font-weight: 500 }
+
+  .shadow { fill: #2b2118; opacity: 0.25 }
+  .shell { fill: #1f6f5c; stroke: #123f35; stroke-width: 4 }
+  .roof { fill: #2f8670 }
+  .vent { fill: #1f6f5c; stroke: #185a4a; stroke-width: 4 }
+  .coupling { fill: #33363a }
+  .boiler { fill: #17493e }
+  .brass { fill: #e2b24a }
+  .chimney { fill: #15171a; stroke: #4b4f55; stroke-width: 14 }
+  .window { fill: #c8ecf2 }
+  .floor { fill: #a48d6e }
+  .tile { fill: #b7a081 }
+  .pot { fill: #6a4530; stroke: #c9703f; stroke-width: 9 }
+  .sill { fill: #fbf1d6 }
+  .leaf { fill: #f2b632; stroke: #7c5812; stroke-width: 2.5 }
+}
+
+/* A <use> can't see a rule that names its ancestors, so this one stands apart. */
+.frond { fill: #55a05c; stroke: #34753f; stroke-width: 1.5; stroke-linejoin: round }

@@ -1,0 +1,76 @@
+// The land, the track and the platforms.
+import ../rules/plan { Plan }
+import ./carriage { Box }
+import ./layout { Area }
+
+// The ground repeats after this distance, and is drawn this far to each side of the car.
+const repeat = 720.0
+const horizon = 3600.0
+
+// Shapes that the rest of the scene refers to.
+pub view Patterns() {
+  <defs>
+    <g id="fern">
+      for i in 0..8 {
+        <path
+          class="frond"
+          transform="rotate({i * 45 + 10})"
+          d="M 0 0 L 12 -8 L 14 -4 L 23 -11 L 25 -5 L 34 -9 L 35 -3 L 50 0 L 35 3 L 34 9 L 25 5 L 23 11 L 14 4 L 12 8 Z"
+        />
+      }
+    </g>
+    <pattern id="undergrowth" width={repeat} height="420" patternUnits="userSpaceOnUse">
+      <rect class="grass" width={repeat} height="420"/>
+      for (x, y, size) in [
+        (80, 310, 1.1), (160, 350, 0.6), (400, 330, 0.8), (610, 290, 1.4), (250, 170, 1.6),
+        (500, 90, 1.0), (70, 70, 0.8),
+      ]
+          key x {
+        <use href="#fern" transform="translate({x} {y}) rotate({x}) scale({size})"/>
+      }
+      <path
+        class="stone"
+        d="M 270 340 q 4 -20 26 -16 q 22 8 12 26 q -26 10 -38 -10 z M 640 120 q 14 -22 36 -6 q 8 22 -14 26 q -22 0 -22 -20 z"
+      />
+      <path
+        class="tuft"
+        d="M 490 350 l -6 -14 m 6 14 v -18 m 0 18 l 7 -13 M 410 210 l -6 -14 m 6 14 v -18 m 0 18 l 7 -13 M 100 190 l -6 -14 m 6 14 v -18 m 0 18 l 7 -13"
+      />
+    </pattern>
+  </defs>
+}
+
+// `distance` is how far the train has come, which slides the ground back under it.
+pub view Ground(plan: Plan, distance: F64) {
+  live bed = Area { ..layout.floor(plan.car).grown(34.0), left: -horizon, width: 2.0 * horizon }
+  live rails =
+    "M {-horizon} {@bed.top + 90.0} H {horizon} M {-horizon} {@bed.bottom() - 90.0} H {horizon}"
+
+  <g transform="translate({-(distance - (distance / repeat).floor() * repeat)} 0)">
+    <rect fill="url(#undergrowth)" x={-horizon} y="-1200" width={2.0 * horizon} height="3200"/>
+    <Box class="ballast" area={@bed}/>
+    <path
+      class="sleepers"
+      stroke-width={@bed.height - 60.0}
+      d="M {-horizon} {@bed.middle().y} H {horizon}"
+    />
+    <path class="rails" d={@rails}/>
+  </g>
+}
+
+// A platform as it is when the train stands at it. `name` is painted along its edge.
+pub view Platform(plan: Plan, name: Str) {
+  live floor = layout.floor(plan.car)
+  live slab = Area {
+    left: @floor.left - 700.0,
+    top: @floor.bottom() + 30.0,
+    width: @floor.width + 1400.0,
+    height: 1200.0,
+  }
+
+  <g class="platform">
+    <Box class="slab" area={@slab} rx="12"/>
+    <path class="edge" d="M {@slab.left + 14.0} {@slab.top + 14.0} H {@slab.right() - 14.0}"/>
+    <text class="station-name" x={@floor.middle().x} y={@slab.top + 54.0}>{name}</text>
+  </g>
+}
