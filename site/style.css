@@ -1,6 +1,7 @@
 @import "stet/look";
 @import "./css/page.css";
 @import "./css/scene.css";
+@import "./css/figures.css";
 @import "./css/dinosaur.css";
 
 @palette { color: #1f6f5c; gray: warm }

@@ -45,3 +45,6 @@ pub data Pose { at: Point, degrees: F64 = 0.0, scale: F64 = 1.0 }
 pub fn Pose.transform(self) -> Text {
   "translate({@at.pair()}) rotate({@degrees.to_fixed(1)}) scale({@scale.to_fixed(3)})"
 }
+
+// Where the pose sends one unit east, which gives both its turn and its scale.
+pub fn Pose.x_axis(self) -> Point { Point { x: @scale, y: 0.0 }.rotated(@degrees) }

@@ -1,7 +1,94 @@
 // The puzzle that's on the screen, and the player's work on it.
+import ../rules/grid { Cell, Facing }
+import ../rules/handling
+import ../rules/passenger { Seat }
+import ../rules/plan { Plan, Refusal }
 import ../rules/service { Train }
 import ../rules/timetable { Timetable }
+
+// A chosen passenger rests wherever the plan has it, or else is held over a seat that it hasn't
+// taken.
+pub type Hold = resting | over(Seat)
+
+pub data Hand { who: Size, facing: Facing, hold: Hold = :resting }
 
 pub var train = Train { service: :dawn, day: 1 }
 var timetable = Timetable(@train)
 pub var plan = @timetable.blank()
+pub var hand: Hand? = none
+
+// The stretch of track that the floor plan shows.
+pub var stretch = 0
+
+// The plan as it would be if the chosen passenger sat down where it's held.
+pub live preview = previewed(@plan, @hand)
+
+// Where the chosen passenger is in the car, whether or not it has sat down.
+pub live held_seat: Seat? = match @hand {
+  some(Hand { hold: :over(seat), .. }) => seat
+  some(Hand { who, hold: :resting, .. }) => @plan.passengers[who].seat
+  else => none
+}
+
+// Why the chosen passenger can't sit down where it's held.
+pub live refusal: Refusal? = if @hand is some(hand) and hand.hold is :over(seat) {
+  @plan.refusal(hand.who, seat)
+} else {
+  none
+}
+
+fn previewed(take plan: Plan, hand: Hand?) -> Plan {
+  some(Hand { who, hold, .. }) = hand else return plan
+  if hold != :resting { plan.unseat(who) }
+  if hold is :over(seat) { _ = plan.seat(who, seat) }
+  plan
+}
+
+pub fn is_held(who: Int) -> Bool { @hand?.who == who }
+
+// The floor plan always shows part of the chosen passenger's ride.
+pub fn pick(who: Size) {
+  if is_held(who) { return }
+  passenger = @plan.passengers[who]
+  if not passenger.ride.covers(@stretch) { @stretch = passenger.ride.boards }
+  @hand = Hand { who, facing: passenger.seat?.facing else :east }
+}
+
+// A passenger that hasn't sat down goes back to where it was.
+pub fn put_down() { @hand = none }
+
+// The chosen passenger sits down here if it can, and is otherwise held over the seat.
+pub fn move_to(seat: Seat) {
+  who = @hand?.who else return
+  inside = handling.kept_inside(@plan.car, @plan.passengers[who].species, seat)
+  has_sat = @plan.seat(who, inside)
+  @hand = Hand { who, facing: seat.facing, hold: if has_sat { :resting } else { :over(inside) } }
+}
+
+pub fn move_over(cell: Cell) {
+  held = @hand else return
+  move_to(handling.seat_over(@plan, held.who, cell, held.facing))
+}
+
+// The first step brings a passenger in from the platform, by the first door.
+pub fn step(across: Int, down: Int) {
+  if @held_seat is some(seat) {
+    move_to(seat.shifted(across, down))
+  } else {
+    move_over(@plan.car.doormats()[0])
+  }
+}
+
+pub fn turn(about: Cell? = none) {
+  if @held_seat is some(seat) {
+    move_to(handling.turned_about(seat, about else seat.pivot))
+  } else if edit @hand is some(held) {
+    held.facing = held.facing.turned()
+  }
+}
+
+pub fn send_back() {
+  who = @hand?.who else return
+  @plan.unseat(who)
+  put_down()
+}

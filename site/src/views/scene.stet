@@ -1,10 +1,13 @@
 // The floor plan and the platform, while the player is planning.
-import ../art/carriage { Carriage }
+import ../art/carriage { Box, Carriage }
 import ../art/dinosaur { Dinosaur, Footprint }
 import ../art/layout
+import ../art/point { middle_of }
 import ../art/scenery { Ground, Patterns, Platform }
 import ../rules/passenger { Passenger }
+import ../state/figures { Figure }
 import ../state/game
+import ../state/pointer
 import ../words
 
 pub view Scene() {
@@ -14,27 +17,68 @@ pub view Scene() {
     viewBox={layout.scene(game.plan).view_box()}
     role="img"
     aria-label="The car and the platform"
+    tabindex="-1"
+    on.click={pointer.tap(event)}
   >
     <Patterns/>
     <Ground plan={game.plan} distance={0.0}/>
     <Platform plan={game.plan} name=""/>
     <Carriage car={game.plan.car} doors_open={1.0}/>
-    for who, passenger in game.plan.passengers key passenger.species {
-      <Waiting who={who} passenger={passenger}/>
+    for who, passenger in game.preview.passengers key who {
+      <Slot who={who} passenger={passenger}/>
+    }
+    for figure in figures.all { <Commuter figure={figure}/> }
+    for cell in figures.contested key (cell.x, cell.y) {
+      <g class="contested" transform="translate({middle_of(cell).pair()})">
+        <rect x="-45" y="-45" width="90" height="90" rx="14"/>
+        <path d="M -16 -16 L 16 16 M -16 16 L 16 -16"/>
+      </g>
     }
   </svg>
 }
 
-view Waiting(who: Int, passenger: Passenger) {
-  live slot = layout.slot(game.plan, who)
+// A passenger's place on the platform keeps its ticket, and its outline once it has a seat.
+view Slot(who: Int, passenger: Passenger) {
+  live area = layout.slot(game.plan, who)
+  live is_seated = passenger.seat is not none
 
-  <g class="waiting coat-{passenger.species.name}">
-    <g transform={layout.waiting(game.plan, who, :east).transform()}>
-      <Footprint class="footprint" cells={passenger.species.shape()}/>
-      <Dinosaur species={passenger.species}/>
-    </g>
-    <text class="ticket" x={@slot.middle().x} y={@slot.bottom() - 20.0}>
+  <g
+    class="slot coat-{passenger.species.name}"
+    class.held={game.is_held(who)}
+    class.seated={@is_seated}
+  >
+    <Box class="patch" area={@area.grown(-4.0)} rx="16"/>
+    if @is_seated {
+      <Footprint
+        class="footprint"
+        transform={layout.waiting(game.plan, who, :east).transform()}
+        cells={passenger.species.shape()}
+      />
+      <path
+        class="tick"
+        transform="translate({@area.middle().pair()})"
+        d="M -15 -20 l 10 11 l 20 -22"
+      />
+    }
+    <text class="ticket" x={@area.middle().x} y={@area.bottom() - 18.0}>
       "{passenger.species.commuter} " <tspan>{words.ticket(passenger.ride)}</tspan>
     </text>
+  </g>
+}
+
+// The pose is a matrix in a style, so that a transition glides there and turns the short way round.
+view Commuter(figure: Figure) {
+  live species = figure.passenger.species
+  live (x_axis, at) = (figure.pose.x_axis(), figure.pose.at)
+
+  <g
+    class="figure coat-{@species.name}"
+    class.held={game.is_held(figure.who)}
+    data-presence={figure.presence}
+    style.transform="matrix({@x_axis.x}, {@x_axis.y}, {-@x_axis.y}, {@x_axis.x}, {@at.x}, {@at.y})"
+  >
+    <Footprint class="halo" cells={@species.shape()}/>
+    <Footprint class="footprint" cells={@species.shape()}/>
+    <Dinosaur species={@species} mood={figure.mood}/>
   </g>
 }

@@ -1,0 +1,52 @@
+// What the page tests do with their hands and eyes.
+//
+// The first train is 5 cells by 3, with a door under column 2, and has these commuters:
+//   Terry A→B   Val A→B   Percy A→C   Hank B→C
+//   #.          #.        ##.         #.#
+//   O#          O#        .O#         #O#
+//   #.
+import test_tabs { BrowserTab, css, wait }
+
+pub fn point_at_cell(tab: BrowserTab, x: Int, y: Int) {
+  tab.point_at(css("#scene"), F64(x * 100), F64(y * 100))
+}
+
+pub fn point_at_slot(tab: BrowserTab, who: Int) {
+  tab.point_at(css("#scene"), F64(who * 150 - 25), 390.0)
+}
+
+pub fn tap_cell(tab: BrowserTab, x: Int, y: Int) {
+  point_at_cell(tab, x, y)
+  tab.pointer_down()
+  tab.pointer_up()
+}
+
+pub fn tap_slot(tab: BrowserTab, who: Int) {
+  point_at_slot(tab, who)
+  tab.pointer_down()
+  tab.pointer_up()
+}
+
+pub fn press_keys(tab: BrowserTab, keys: Str) {
+  for key in keys.words() { tab.press(key) }
+}
+
+pub fn presence(tab: BrowserTab, species: Str) -> Text? {
+  tab.attribute(css(".figure.coat-{species}"), "data-presence")
+}
+
+// The first and last cells of the box that a passenger fills on the screen, as "x,y to x,y".
+pub fn drawn_at(tab: BrowserTab, species: Str) -> Text {
+  wait(1s)
+  floor = tab.bounding_box(css("#scene .floor"))
+  body = tab.bounding_box(css(".figure.coat-{species} .footprint"))
+  cell = floor.width / 5.0
+  (x, y) = ((body.x - floor.x) / cell, (body.y - floor.y) / cell)
+  [left, top, right, bottom] = [
+    x,
+    y,
+    x + body.width / cell - 1.0,
+    y + body.height / cell - 1.0,
+  ].map(it => it.round().to_int_clamped(-99, 99)) else panic("a box has four sides")
+  "{left},{top} to {right},{bottom}"
+}

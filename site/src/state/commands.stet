@@ -1,0 +1,39 @@
+// The keyboard. One list feeds both the keys and the help that lists them.
+import widgets/shortcuts { Command }
+import ./game
+
+pub type Action = next_passenger | left | right | up | down | turn | send_back | put_down
+
+pub live all: List<Command<Action>> = [
+  Command { id: :next_passenger, label: "Choose the next passenger", keys: "n" },
+  Command { id: :turn, label: "Turn", keys: "r" },
+  Command { id: :left, label: "Move left", keys: "left" },
+  Command { id: :right, label: "Move right", keys: "right" },
+  Command { id: :up, label: "Move up", keys: "up" },
+  Command { id: :down, label: "Move down", keys: "down" },
+  Command { id: :send_back, label: "Send back to the platform", keys: "backspace" },
+  Command { id: :put_down, label: "Let go", keys: "escape" },
+]
+
+// The other keys are left to the browser while nobody is chosen, so that the arrows still scroll.
+live available = @all.filter(command => game.hand is not none or not needs_a_passenger(command.id))
+
+var listener = shortcuts.Listener()
+
+fn needs_a_passenger(action: Action) -> Bool {
+  action is :left | :right | :up | :down | :turn | :send_back | :put_down
+}
+
+pub fn press(event: KeyEvent) {
+  chosen = @listener.press(event, @available) else return
+  match chosen {
+    :next_passenger => game.pick(((game.hand?.who else -1) + 1) % game.plan.passengers.size)
+    :left => game.step(-1, 0)
+    :right => game.step(1, 0)
+    :up => game.step(0, -1)
+    :down => game.step(0, 1)
+    :turn => game.turn()
+    :send_back => game.send_back()
+    :put_down => game.put_down()
+  }
+}

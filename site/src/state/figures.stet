@@ -1,0 +1,73 @@
+// How each passenger appears in the scene, while the player is planning.
+import ../art/head { Mood }
+import ../art/layout
+import ../art/point { Point, Pose }
+import ../rules/grid { Cell }
+import ../rules/passenger { Passenger }
+import ./game
+
+// These are in the order that they're drawn. A passenger that's seated for another stretch is
+// `elsewhere`, or a `ghost` if the chosen passenger will have to ride with it.
+pub type Presence = elsewhere | ghost | waiting | aboard | lifted
+
+pub data Figure {
+  key who: Size,
+  passenger: Passenger,
+  presence: Presence,
+  pose: Pose,
+  mood: Mood = :calm,
+}
+
+pub live all = List
+  .filled_by(game.plan.passengers.size, who => figure(who))
+  .sorted_by(it => (Int(it.presence), it.presence == :waiting and game.is_held(it.who)))
+
+fn figure(who: Size) -> Figure {
+  passenger = game.preview.passengers[who]
+  if game.is_held(who) and game.refusal is not none and game.held_seat is some(seat) {
+    return Figure {
+      who,
+      passenger: passenger.at(seat),
+      presence: :lifted,
+      pose: layout.seated(seat),
+      mood: :worried,
+    }
+  }
+
+  if passenger.seat is some(seat) {
+    return Figure {
+      who,
+      passenger,
+      presence: presence_of_seated(passenger),
+      pose: layout.seated(seat),
+    }
+  }
+
+  facing = if game.hand is some(hand) and hand.who == who { hand.facing } else { :east }
+  Figure { who, passenger, presence: :waiting, pose: layout.waiting(game.plan, who, facing) }
+}
+
+fn presence_of_seated(passenger: Passenger) -> Presence {
+  if passenger.ride.covers(game.stretch) { return :aboard }
+  hand = game.hand else return :elsewhere
+  if game.plan.passengers[hand.who].ride.meets(passenger.ride) { :ghost } else { :elsewhere }
+}
+
+// The cells where the chosen passenger is held over a wall, a fern or somebody else.
+pub live contested: List<Cell> = find_contested()
+
+fn find_contested() -> List<Cell> {
+  lifted = @all.first_where(it => it.presence == :lifted) else return []
+  others = game.preview.passengers.filter(it => it.ride.meets(lifted.passenger.ride))
+  lifted.passenger.cells().filter(cell => {
+    not game.plan.car.has_floor(cell) or others.any(it => it.cells().has(cell))
+  })
+}
+
+// The topmost passenger that shows at this point of the car, or else the one whose slot it's in.
+pub fn who_is_at(point: Point) -> Size? {
+  in_car =
+    @all.last_where(it => it.presence != :elsewhere and it.passenger.cells().has(point.cell()))
+  found = in_car else try @all.first_where(it => layout.slot(game.plan, it.who).has(point))
+  found.who
+}
