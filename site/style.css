@@ -3,6 +3,7 @@
 @import "./css/scene.css";
 @import "./css/figures.css";
 @import "./css/dinosaur.css";
+@import "./css/timetable.css";
 
 @palette { color: #1f6f5c; gray: warm }
 

@@ -19,7 +19,7 @@
 
 main {
   display: grid;
-  grid-template: "stage timetable" minmax(0, 1fr) "desk timetable" auto / minmax(0, 1fr) 25rem;
+  grid-template: "stage timetable" minmax(0, 1fr) "desk timetable" auto / minmax(0, 1fr) 28rem;
 }
 
 .stage { grid-area: stage; position: relative; overflow: hidden }

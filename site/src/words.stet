@@ -1,5 +1,5 @@
 // What the page calls things.
-import ./rules/passenger { Ride }
+import ./rules/passenger { Passenger, Ride }
 
 // The stops are in alphabetical order, so that a letter is enough on a ticket.
 const stations: List<Text> = [
@@ -11,3 +11,16 @@ pub fn station(stop: Int) -> Str { stations[stop] }
 pub fn letter(stop: Int) -> Str { stations[stop].first_bytes(1) }
 
 pub fn ticket(ride: Ride) -> Text { "{letter(ride.boards)}→{letter(ride.leaves)}" }
+
+pub fn stretch_name(stretch: Int) -> Text { "{station(stretch)} to {station(stretch + 1)}" }
+
+pub fn introduce(passenger: Passenger) -> Text {
+  (species, ride) = (passenger.species, passenger.ride)
+  "{species.commuter} the {species.label} rides from {station(ride.boards)} to {station(ride.leaves)}."
+}
+
+// For those who can't see the floor plan.
+pub fn whereabouts(passenger: Passenger) -> Text {
+  seat = passenger.seat else return "On the platform."
+  "Seated at column {seat.pivot.x + 1}, row {seat.pivot.y + 1}, facing {seat.facing.name}."
+}

@@ -2,7 +2,17 @@
 import widgets/shortcuts { Command }
 import ./game
 
-pub type Action = next_passenger | left | right | up | down | turn | send_back | put_down
+pub type Action =
+  | next_passenger
+  | left
+  | right
+  | up
+  | down
+  | turn
+  | send_back
+  | put_down
+  | earlier
+  | later
 
 pub live all: List<Command<Action>> = [
   Command { id: :next_passenger, label: "Choose the next passenger", keys: "n" },
@@ -13,6 +23,8 @@ pub live all: List<Command<Action>> = [
   Command { id: :down, label: "Move down", keys: "down" },
   Command { id: :send_back, label: "Send back to the platform", keys: "backspace" },
   Command { id: :put_down, label: "Let go", keys: "escape" },
+  Command { id: :earlier, label: "Show the stretch before", keys: "[" },
+  Command { id: :later, label: "Show the stretch after", keys: "]" },
 ]
 
 // The other keys are left to the browser while nobody is chosen, so that the arrows still scroll.
@@ -35,5 +47,7 @@ pub fn press(event: KeyEvent) {
     :turn => game.turn()
     :send_back => game.send_back()
     :put_down => game.put_down()
+    :earlier => game.scrub_to(game.stretch - 1)
+    :later => game.scrub_to(game.stretch + 1)
   }
 }

@@ -54,6 +54,11 @@ pub fn pick(who: Size) {
   @hand = Hand { who, facing: passenger.seat?.facing else :east }
 }
 
+pub fn scrub_to(wanted: Int) {
+  @stretch = wanted.clamp(0, @train.service.stretches() - 1)
+  if @hand is some(held) and not @plan.passengers[held.who].ride.covers(@stretch) { put_down() }
+}
+
 // A passenger that hasn't sat down goes back to where it was.
 pub fn put_down() { @hand = none }
 

@@ -1,0 +1,99 @@
+// The line, with a small floor plan for each stretch, and everyone's ride drawn under it.
+import ../art/carriage { Box }
+import ../art/dinosaur { Dinosaur, Footprint }
+import ../art/layout
+import ../rules/passenger { Passenger }
+import ../state/game
+import ../words
+
+pub view Timetable() {
+  live service = game.train.service
+  live aboard = game.preview.passengers.count(it => it.is_aboard(game.stretch))
+  live riding = game.plan.passengers.count(it => it.ride.covers(game.stretch))
+
+  <section class="timetable" aria-label="Timetable">
+    <header>
+      <h2>{words.stretch_name(game.stretch)}</h2>
+      <p>"{@aboard} of {@riding} seated"</p>
+    </header>
+    <div class="chart" style.--stretches={@service.stretches()} style.--shown={game.stretch}>
+      <div class="band"></div>
+      <Line/>
+      <ul class="rides">
+        for who, passenger in game.preview.passengers key passenger.species {
+          <li><RideBar who={who} passenger={passenger}/></li>
+        }
+      </ul>
+    </div>
+  </section>
+}
+
+// An invisible slider lies over the whole line, so it can be scrubbed from anywhere on it.
+view Line() {
+  live service = game.train.service
+
+  <div class="line-map">
+    <ol class="stops">
+      for stop in 0..@service.stops {
+        <li><b>{words.letter(stop)}</b> <span>{words.station(stop)}</span></li>
+      }
+    </ol>
+    <div class="thumbnails">
+      for stretch in 0..@service.stretches() { <Thumbnail stretch={stretch}/> }
+    </div>
+    <input
+      type="range"
+      aria-label="Stretch of the line"
+      aria-valuetext={words.stretch_name(game.stretch)}
+      min="0"
+      max={@service.stretches() - 1}
+      value={game.stretch}
+      on.input={game.scrub_to(value)}
+      on.keydown={if event.key.starts_with("Arrow") { event.stop_propagation() }}
+    />
+  </div>
+}
+
+view Thumbnail(stretch: Int) {
+  live floor = layout.floor(game.plan.car)
+
+  <svg
+    class="thumbnail"
+    class.shown={stretch == game.stretch}
+    viewBox={@floor.grown(30.0).view_box()}
+    aria-hidden="true"
+  >
+    <Box class="outside" area={@floor.grown(30.0)} rx="50"/>
+    <Box class="inside" area={@floor} rx="20"/>
+    for x in game.plan.car.doors {
+      <rect class="inside" x={x * 100 - 40} y={@floor.bottom() - 5.0} width="80" height="35"/>
+    }
+    for cell in game.plan.car.ferns key cell.x {
+      <circle class="outside" cx={cell.x * 100} cy={cell.y * 100} r="34"/>
+    }
+    for passenger in game.preview.passengers key passenger.species {
+      if passenger.is_aboard(stretch) {
+        <Footprint class="footprint coat-{passenger.species.name}" cells={passenger.cells()}/>
+      }
+    }
+  </svg>
+}
+
+view RideBar(who: Size, passenger: Passenger) {
+  live species = passenger.species
+
+  <button
+    class="ride plain coat-{@species.name}"
+    class.seated={passenger.seat is not none}
+    style.--boards={passenger.ride.boards}
+    style.--leaves={passenger.ride.leaves}
+    aria-pressed={game.is_held(who)}
+    aria-label="{words.introduce(passenger)} {words.whereabouts(passenger)}"
+    on.click={if game.is_held(who) { game.put_down() } else { game.pick(who) }}
+  >
+    <svg viewBox={layout.around(@species.shape()).view_box()} aria-hidden="true">
+      <Dinosaur species={@species}/>
+    </svg>
+    <span>{@species.commuter}</span>
+  </button>
+}

@@ -1,0 +1,47 @@
+import test_tabs { css, open_tab }
+import ../player { presence, press_keys }
+
+with test_tabs
+
+const slider = "Stretch of the line"
+
+test "scrubbing shows who is aboard along each stretch" {
+  tab = open_tab("/")
+  press_keys(tab, "n up left left escape")
+  expect tab.texts(css(".timetable > header > *")) == ["Amber Gate to Basalt Bay", "1 of 3 seated"]
+  expect presence(tab, "pteranodon") == "aboard"
+  tab.type(slider, "1")
+  expect tab.texts(css(".timetable > header > *")) == ["Basalt Bay to Cycad Cross", "0 of 2 seated"]
+  expect presence(tab, "pteranodon") == "elsewhere"
+  press_keys(tab, "] [ [")
+  expect tab.value(slider) == "0" and presence(tab, "pteranodon") == "aboard"
+}
+
+test "each thumbnail has just those who ride its stretch" {
+  tab = open_tab("/")
+  press_keys(tab, "n up left left n n up right")
+  expect tab.count(css(".thumbnail:nth-child(1) .footprint")) == 2
+  expect tab.count(css(".thumbnail:nth-child(2) .footprint")) == 1
+  expect tab.count(css(".thumbnail:nth-child(2) .coat-parasaurolophus")) == 1
+}
+
+test "choosing a ride goes to its first stretch, and scrubbing past its end lets go" {
+  tab = open_tab("/")
+  tab.click("Hank the Ankylosaurus rides from Basalt Bay to Cycad Cross. On the platform.")
+  expect tab.value(slider) == "1" and tab.texts(css(".ride[aria-pressed=true]")) == ["Hank"]
+  tab.press("up")
+  expect tab.name_of(css(".ride.seated")).ends_with("Seated at column 3, row 3, facing east.")
+  tab.press_in(slider, "left")
+  expect tab.value(slider) == "0" and tab.count(css(".ride[aria-pressed=true]")) == 0
+  expect tab.name_of(css(".ride.seated")).ends_with("Seated at column 3, row 3, facing east.")
+}
+
+test "each bar runs from its first stop to its last" {
+  tab = open_tab("/")
+  stops = tab.bounding_boxes(css(".stops b")).map(it => it.x + it.width / 2.0)
+  bars = tab.bounding_boxes(css(".ride"))
+  for who, (boards, leaves) in [(0, 1), (0, 1), (0, 2), (1, 2)] {
+    expect (bars[who].x - stops[boards]).abs() < 4.0
+    expect (bars[who].x + bars[who].width - stops[leaves]).abs() < 4.0
+  }
+}
