@@ -4,6 +4,7 @@
 @import "./css/figures.css";
 @import "./css/dinosaur.css";
 @import "./css/timetable.css";
+@import "./css/desk.css";
 
 @palette { color: #1f6f5c; gray: warm }
 

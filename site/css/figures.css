@@ -33,3 +33,10 @@
   rect { fill: #d92d2080; stroke: #b42318; stroke-width: 4 }
   path { stroke: white; stroke-width: 9; stroke-linecap: round }
 }
+
+.alarm {
+  pointer-events: none;
+
+  circle { fill: #d92d20; stroke: white; stroke-width: 4 }
+  path { stroke: white; stroke-width: 7; stroke-linecap: round }
+}

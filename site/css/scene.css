@@ -31,12 +31,14 @@
   .brass { fill: #e2b24a }
   .chimney { fill: #15171a; stroke: #4b4f55; stroke-width: 14 }
   .window { fill: #c8ecf2 }
-  .floor { fill: #a48d6e }
-  .tile { fill: #b7a081 }
-  .pot { fill: #6a4530; stroke: #c9703f; stroke-width: 9 }
+  .floor { fill: #b9a482 }
+  .tile { fill: #8f7b61 }
+  .aisle { fill: #fbf1d6; opacity: 0; transition: opacity 0.2s }
+  .aisle.lit { opacity: 1 }
+  .pot { fill: #4a2f20; stroke: #c9703f; stroke-width: 9 }
   .sill { fill: #fbf1d6 }
   .leaf { fill: #f2b632; stroke: #7c5812; stroke-width: 2.5 }
 }
 
 /* A <use> can't see a rule that names its ancestors, so this one stands apart. */
-.frond { fill: #55a05c; stroke: #34753f; stroke-width: 1.5; stroke-linejoin: round }
+.frond { fill: none; stroke: #3f9150; stroke-width: 3.6; stroke-linecap: round }

@@ -30,7 +30,7 @@
   width: var(--column);
   translate: calc(var(--shown) * 100%);
   border-radius: 0.6rem;
-  background: light-dark(#f2c23e50, #f2c23e30);
+  background: #f2c23e44;
   transition: translate 0.2s;
 }
 
@@ -105,5 +105,7 @@
 
   svg { flex: 0 1 2.6rem; min-width: 0; width: auto; height: 85% }
   &.seated { border-style: solid; background: color-mix(in srgb, var(--coat) 45%, var(--card)) }
+  &.blocked { border-color: #d92d20 }
+  &.blocked span::after { content: " !"; color: var(--destructive); font-weight: 800 }
   &[aria-pressed="true"] { box-shadow: 0 0 0 2px var(--foreground) }
 }

@@ -1,5 +1,6 @@
 // A puzzle about fitting dinosaurs into a train car, as they get on and off along the line.
 import ./state/commands
+import ./views/desk { Desk }
 import ./views/scene { Scene }
 import ./views/timetable { Timetable }
 
@@ -8,6 +9,7 @@ view Page() {
     <header class="masthead"><h1>"The Dinosaur Commute"</h1></header>
     <main>
       <div class="stage"><Scene/></div>
+      <Desk/>
       <Timetable/>
     </main>
   </div>

@@ -50,3 +50,5 @@ pub fn drawn_at(tab: BrowserTab, species: Str) -> Text {
   ].map(it => it.round().to_int_clamped(-99, 99)) else panic("a box has four sides")
   "{left},{top} to {right},{bottom}"
 }
+
+pub fn notice(tab: BrowserTab) -> Text { tab.texts(css(".notice p")).join("") }

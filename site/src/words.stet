@@ -1,5 +1,7 @@
 // What the page calls things.
+import ./rules/access { Blockage }
 import ./rules/passenger { Passenger, Ride }
+import ./rules/plan { Plan, Refusal }
 
 // The stops are in alphabetical order, so that a letter is enough on a ticket.
 const stations: List<Text> = [
@@ -23,4 +25,25 @@ pub fn introduce(passenger: Passenger) -> Text {
 pub fn whereabouts(passenger: Passenger) -> Text {
   seat = passenger.seat else return "On the platform."
   "Seated at column {seat.pivot.x + 1}, row {seat.pivot.y + 1}, facing {seat.facing.name}."
+}
+
+pub fn explain_refusal(plan: Plan, who: Size, refusal: Refusal) -> Text {
+  passenger = plan.passengers[who]
+  name = passenger.species.commuter
+  match refusal {
+    :off_the_floor => "{name} can't sit in a wall or a fern. Move or turn to fit."
+    :taken_by(whom) => {
+      other = plan.passengers[whom]
+      from = station(max(passenger.ride.boards, other.ride.boards))
+      to = station(min(passenger.ride.leaves, other.ride.leaves))
+      "{name} would be sitting on {other.species.commuter} from {from} to {to}."
+    }
+  }
+}
+
+pub fn explain_blockage(plan: Plan, blockage: Blockage) -> Text {
+  passenger = plan.passengers[blockage.who]
+  way = if blockage.errand == :boarding { "on" } else { "off" }
+  stop = station(blockage.errand.stop(passenger.ride))
+  "{passenger.species.commuter} can't get {way} at {stop}, with no free floor to a door."
 }

@@ -7,16 +7,18 @@ import ./layout { Area }
 const repeat = 720.0
 const horizon = 3600.0
 
+// A stem, and pairs of leaflets that are longest in the middle.
+const frond: Text = "M 0 0 H 50 "
+  + [(14, 5), (20, 7), (26, 8), (32, 8), (38, 6), (44, 4)]
+    .map(((x, reach)) => "M {x + 3} {-reach} L {x} 0 L {x + 3} {reach}")
+    .join(" ")
+
 // Shapes that the rest of the scene refers to.
 pub view Patterns() {
   <defs>
     <g id="fern">
-      for i in 0..8 {
-        <path
-          class="frond"
-          transform="rotate({i * 45 + 10})"
-          d="M 0 0 L 12 -8 L 14 -4 L 23 -11 L 25 -5 L 34 -9 L 35 -3 L 50 0 L 35 3 L 34 9 L 25 5 L 23 11 L 14 4 L 12 8 Z"
-        />
+      for i in 0..7 {
+        <path class="frond" transform="rotate({i * 51 + 10})" d={frond}/>
       }
     </g>
     <pattern id="undergrowth" width={repeat} height="420" patternUnits="userSpaceOnUse">

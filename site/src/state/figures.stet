@@ -35,16 +35,22 @@ fn figure(who: Size) -> Figure {
   }
 
   if passenger.seat is some(seat) {
+    mood: Mood = if is_boxed_in(who) { :worried } else { :calm }
     return Figure {
       who,
       passenger,
       presence: presence_of_seated(passenger),
       pose: layout.seated(seat),
+      mood,
     }
   }
 
   facing = if game.hand is some(hand) and hand.who == who { hand.facing } else { :east }
   Figure { who, passenger, presence: :waiting, pose: layout.waiting(game.plan, who, facing) }
+}
+
+pub fn is_boxed_in(who: Size) -> Bool {
+  game.blockages.any(it => it.who == who and game.stretch_of(it) == game.stretch)
 }
 
 fn presence_of_seated(passenger: Passenger) -> Presence {

@@ -1,4 +1,5 @@
 // The puzzle that's on the screen, and the player's work on it.
+import ../rules/access { Blockage }
 import ../rules/grid { Cell, Facing }
 import ../rules/handling
 import ../rules/passenger { Seat }
@@ -35,6 +36,13 @@ pub live refusal: Refusal? = if @hand is some(hand) and hand.hold is :over(seat)
   @plan.refusal(hand.who, seat)
 } else {
   none
+}
+
+pub live blockages = access.blockages(@preview)
+pub live is_solved = access.is_solved(@preview)
+
+pub fn stretch_of(blockage: Blockage) -> Int {
+  blockage.errand.stretch(@plan.passengers[blockage.who].ride)
 }
 
 fn previewed(take plan: Plan, hand: Hand?) -> Plan {

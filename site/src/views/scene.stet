@@ -4,6 +4,7 @@ import ../art/dinosaur { Dinosaur, Footprint }
 import ../art/layout
 import ../art/point { middle_of }
 import ../art/scenery { Ground, Patterns, Platform }
+import ../rules/access
 import ../rules/passenger { Passenger }
 import ../state/figures { Figure }
 import ../state/game
@@ -24,10 +25,16 @@ pub view Scene() {
     <Ground plan={game.plan} distance={0.0}/>
     <Platform plan={game.plan} name=""/>
     <Carriage car={game.plan.car} doors_open={1.0}/>
+    <Aisle/>
     for who, passenger in game.preview.passengers key who {
       <Slot who={who} passenger={passenger}/>
     }
     for figure in figures.all { <Commuter figure={figure}/> }
+    for figure in figures.all {
+      if figure.presence == :aboard and figures.is_boxed_in(figure.who) {
+        <Alarm transform="translate({figure.pose.at.pair()})"/>
+      }
+    }
     for cell in figures.contested key (cell.x, cell.y) {
       <g class="contested" transform="translate({middle_of(cell).pair()})">
         <rect x="-45" y="-45" width="90" height="90" rx="14"/>
@@ -35,6 +42,23 @@ pub view Scene() {
       </g>
     }
   </svg>
+}
+
+// This marks a passenger that's boxed in.
+pub view Alarm(...g) {<g class="alarm" ...><circle r="24"/><path d="M 0 -12 V 2 M 0 12 v 0.1"/></g>}
+
+// The free floor that leads to a door is lit.
+view Aisle() {
+  live aisle = access.aisle_along(game.preview, game.stretch)
+
+  for cell in game.plan.car.floor() key (cell.x, cell.y) {
+    <Box
+      class="aisle"
+      class.lit={@aisle.has(cell)}
+      area={layout.around([cell]).grown(-3.0)}
+      rx="9"
+    />
+  }
 }
 
 // A passenger's place on the platform keeps its ticket, and its outline once it has a seat.

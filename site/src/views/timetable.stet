@@ -5,6 +5,7 @@ import ../art/layout
 import ../rules/passenger { Passenger }
 import ../state/game
 import ../words
+import ./scene { Alarm }
 
 pub view Timetable() {
   live service = game.train.service
@@ -76,6 +77,9 @@ view Thumbnail(stretch: Int) {
         <Footprint class="footprint coat-{passenger.species.name}" cells={passenger.cells()}/>
       }
     }
+    if game.blockages.any(it => game.stretch_of(it) == stretch) {
+      <Alarm transform="translate({@floor.right() - 55.0} {@floor.top + 55.0}) scale(3.4)"/>
+    }
   </svg>
 }
 
@@ -85,6 +89,7 @@ view RideBar(who: Size, passenger: Passenger) {
   <button
     class="ride plain coat-{@species.name}"
     class.seated={passenger.seat is not none}
+    class.blocked={game.blockages.any(it => it.who == who)}
     style.--boards={passenger.ride.boards}
     style.--leaves={passenger.ride.leaves}
     aria-pressed={game.is_held(who)}

@@ -1,0 +1,61 @@
+import test_tabs { BrowserTab, css, open_tab }
+import ../player { drawn_at, notice, presence, press_keys }
+
+with test_tabs
+
+// The floor as a word for each row, with `o` where it's lit.
+fn lights(tab: BrowserTab) -> Text {
+  cells = List.filled_by(15, i => {
+    is_lit = tab.count(css(".aisle.lit[x='{i % 5 * 100 - 47}'][y='{i / 5 * 100 - 47}']")) == 1
+    if is_lit { "o" } else { "." }
+  })
+
+  cells.chunks(5).list().map(row => row.join("")).join(" ")
+}
+
+test "the conductor counts those who are waiting, and introduces whoever is chosen" {
+  tab = open_tab("/")
+  expect notice(tab).starts_with("Drag each commuter")
+  press_keys(tab, "n up left left")
+  expect notice(tab) == "Terry the Pteranodon rides from Amber Gate to Basalt Bay."
+  tab.press("escape")
+  expect notice(tab) == "3 commuters are still waiting for a seat."
+}
+
+test "a clash is explained by just the track that the two have in common" {
+  tab = open_tab("/")
+  press_keys(tab, "n n n up up left n up left")
+  expect notice(tab) == "Hank would be sitting on Percy from Basalt Bay to Cycad Cross."
+}
+
+test "only the floor that leads to a door is lit" {
+  tab = open_tab("/")
+  expect lights(tab) == "ooooo ooooo ooooo"
+  press_keys(tab, "n up right")
+  expect lights(tab) == "ooo.. ooo.. ooo.."
+  tab.press("]")
+  expect lights(tab) == "ooooo ooooo ooooo"
+}
+
+test "someone who's boxed in on another stretch is reported, and Show me goes there" {
+  tab = open_tab("/")
+  press_keys(tab, "n n n up up right n up escape [")
+  expect notice(tab) == "Percy can't get off at Cycad Cross, with no free floor to a door."
+  expect tab.count(css("#scene .alarm")) == 0
+  expect tab.count(css(".thumbnail .alarm")) == 1
+  expect tab.count(css(".thumbnail:nth-child(2) .alarm")) == 1
+  expect tab.texts(css(".ride.blocked")) == ["Percy", "Hank"]
+  tab.click("Show me")
+  expect tab.count(css("#scene .alarm")) == 2 and lights(tab) == "..... ..... ....."
+}
+
+test "the buttons turn and send back whoever is chosen" {
+  tab = open_tab("/")
+  expect tab.is_disabled("Turn") and tab.is_disabled("Send back")
+  tab.press("n")
+  tab.click("Turn")
+  press_keys(tab, "up up up")
+  expect drawn_at(tab, "pteranodon") == "1,0 to 3,1"
+  tab.click("Send back")
+  expect presence(tab, "pteranodon") == "waiting"
+}
