@@ -1,4 +1,8 @@
 /* Passengers while they're being placed. */
+.planning { touch-action: none }
+
+.footprint.landing { --tint: color-mix(in srgb, var(--coat) 70%, white) }
+
 .slot {
   cursor: grab;
 
@@ -19,6 +23,14 @@
   &[data-presence="waiting"] { pointer-events: none }
   &[data-presence="elsewhere"] { opacity: 0; visibility: hidden }
   &[data-presence="lifted"] { opacity: 0.9; filter: drop-shadow(0 8px 6px #2b211870) }
+
+  &[data-presence="dragged"] {
+    cursor: grabbing;
+    transition: transform 0.05s linear;
+    filter: drop-shadow(0 10px 6px #2b211870);
+
+    .halo, .footprint { visibility: hidden }
+  }
 
   &[data-presence="ghost"] {
     .halo { stroke: none }

@@ -52,3 +52,10 @@ pub fn drawn_at(tab: BrowserTab, species: Str) -> Text {
 }
 
 pub fn notice(tab: BrowserTab) -> Text { tab.texts(css(".notice p")).join("") }
+
+// This leaves the button down.
+pub fn drag_from_slot(tab: BrowserTab, who: Int, x: F64, y: F64) {
+  point_at_slot(tab, who)
+  tab.pointer_down()
+  tab.point_at(css("#scene"), x, y)
+}

@@ -3,6 +3,7 @@ import ../rules/car { Car }
 import ../rules/grid { Cell, Facing }
 import ../rules/passenger { Seat }
 import ../rules/plan { Plan }
+import ../rules/species { Species }
 import ./point { Point, Pose, cell_size, middle_of }
 
 pub data Area { left: F64, top: F64, width: F64, height: F64 }
@@ -91,12 +92,17 @@ pub fn seated(seat: Seat) -> Pose {
   Pose { at: middle_of(seat.pivot), degrees: degrees_of(seat.facing) }
 }
 
+// This is measured from the pivot.
+pub fn middle_of_body(species: Species, facing: Facing) -> Point {
+  around(species.shape().map(cell => cell.facing(facing))).middle()
+}
+
 // A waiting passenger is drawn small, in the middle of its slot and above its ticket.
 pub fn waiting(plan: Plan, who: Int, facing: Facing) -> Pose {
-  body = around(plan.passengers[who].species.shape().map(cell => cell.facing(facing)))
+  middle = middle_of_body(plan.passengers[who].species, facing)
   spot = slot(plan, who).middle().plus(Point { x: 0.0, y: -20.0 })
   Pose {
-    at: spot.minus(body.middle().times(waiting_scale)),
+    at: spot.minus(middle.times(waiting_scale)),
     degrees: degrees_of(facing),
     scale: waiting_scale,
   }

@@ -1,6 +1,7 @@
 // The keyboard. One list feeds both the keys and the help that lists them.
 import widgets/shortcuts { Command }
 import ./game
+import ./pointer
 
 pub type Action =
   | next_passenger
@@ -37,14 +38,19 @@ fn needs_a_passenger(action: Action) -> Bool {
 }
 
 pub fn press(event: KeyEvent) {
-  chosen = @listener.press(event, @available) else return
-  match chosen {
+  if @listener.press(event, @available) is some(chosen) { run(chosen) }
+}
+
+pub fn run(action: Action) {
+  // A drag can go on through a turn, or a look along the line, but not through anything else.
+  if action is not :turn | :earlier | :later { pointer.cancel() }
+  match action {
     :next_passenger => game.pick(((game.hand?.who else -1) + 1) % game.plan.passengers.size)
     :left => game.step(-1, 0)
     :right => game.step(1, 0)
     :up => game.step(0, -1)
     :down => game.step(0, 1)
-    :turn => game.turn()
+    :turn => pointer.turn()
     :send_back => game.send_back()
     :put_down => game.put_down()
     :earlier => game.scrub_to(game.stretch - 1)

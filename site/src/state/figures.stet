@@ -5,10 +5,11 @@ import ../art/point { Point, Pose }
 import ../rules/grid { Cell }
 import ../rules/passenger { Passenger }
 import ./game
+import ./pointer
 
 // These are in the order that they're drawn. A passenger that's seated for another stretch is
 // `elsewhere`, or a `ghost` if the chosen passenger will have to ride with it.
-pub type Presence = elsewhere | ghost | waiting | aboard | lifted
+pub type Presence = elsewhere | ghost | waiting | aboard | lifted | dragged
 
 pub data Figure {
   key who: Size,
@@ -24,6 +25,17 @@ pub live all = List
 
 fn figure(who: Size) -> Figure {
   passenger = game.preview.passengers[who]
+  if game.hand is some(hand) and hand.who == who and pointer.dragged_to is some(at) {
+    pose = Pose { at, degrees: layout.degrees_of(hand.facing) }
+    return Figure {
+      who,
+      passenger: passenger.at(game.held_seat),
+      presence: :dragged,
+      pose,
+      mood: :walking,
+    }
+  }
+
   if game.is_held(who) and game.refusal is not none and game.held_seat is some(seat) {
     return Figure {
       who,
@@ -63,7 +75,8 @@ fn presence_of_seated(passenger: Passenger) -> Presence {
 pub live contested: List<Cell> = find_contested()
 
 fn find_contested() -> List<Cell> {
-  lifted = @all.first_where(it => it.presence == :lifted) else return []
+  lifted = @all.first_where(it => it.presence is :lifted | :dragged) else return []
+  if game.refusal is none { return [] }
   others = game.preview.passengers.filter(it => it.ride.meets(lifted.passenger.ride))
   lifted.passenger.cells().filter(cell => {
     not game.plan.car.has_floor(cell) or others.any(it => it.cells().has(cell))

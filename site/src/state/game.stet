@@ -7,9 +7,9 @@ import ../rules/plan { Plan, Refusal }
 import ../rules/service { Train }
 import ../rules/timetable { Timetable }
 
-// A chosen passenger rests wherever the plan has it, or else is held over a seat that it hasn't
-// taken.
-pub type Hold = resting | over(Seat)
+// A chosen passenger rests wherever the plan has it, unless it's held over a seat that it hasn't
+// taken, or has been dragged outside the car.
+pub type Hold = resting | over(Seat) | outside
 
 pub data Hand { who: Size, facing: Facing, hold: Hold = :resting }
 
@@ -81,6 +81,18 @@ pub fn move_to(seat: Seat) {
 pub fn move_over(cell: Cell) {
   held = @hand else return
   move_to(handling.seat_over(@plan, held.who, cell, held.facing))
+}
+
+// While it's being dragged, a passenger doesn't sit down in the seats that it passes over.
+pub fn carry(facing: Facing, over: Cell?) {
+  who = @hand?.who else return
+  species = @plan.passengers[who].species
+  seat = over.map(pivot => handling.kept_inside(@plan.car, species, Seat { pivot, facing }))
+  @hand = Hand { who, facing, hold: if seat is some(inside) { :over(inside) } else { :outside } }
+}
+
+pub fn drop() {
+  if @held_seat is some(seat) { move_to(seat) } else { send_back() }
 }
 
 // The first step brings a passenger in from the platform, by the first door.

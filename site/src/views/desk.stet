@@ -1,5 +1,6 @@
 // What the conductor has to say, and the buttons under the scene.
 import icons { Icon }
+import ../state/commands
 import ../state/game
 import ../words
 
@@ -16,10 +17,10 @@ pub view Desk() {
       }
     </div>
     <div class="tools">
-      <button disabled={game.hand is none} on.click={game.turn()}>
+      <button disabled={game.hand is none} on.click={commands.run(:turn)}>
         <Icon name={icons.rotate_cw}/><span>"Turn"</span>
       </button>
-      <button disabled={game.held_seat is none} on.click={game.send_back()}>
+      <button disabled={game.held_seat is none} on.click={commands.run(:send_back)}>
         <Icon name={icons.arrow_down_to_line}/><span>"Send back"</span>
       </button>
     </div>

@@ -14,12 +14,16 @@ import ../words
 pub view Scene() {
   <svg
     id="scene"
-    class="scene"
+    class="scene planning"
     viewBox={layout.scene(game.plan).view_box()}
     role="img"
     aria-label="The car and the platform"
     tabindex="-1"
-    on.click={pointer.tap(event)}
+    on.pointerdown={pointer.down(event)}
+    on.pointermove={pointer.move(event)}
+    on.pointerup={pointer.up(event)}
+    on.pointercancel={pointer.cancel()}
+    on.contextmenu.prevent={pointer.right_click(event)}
   >
     <Patterns/>
     <Ground plan={game.plan} distance={0.0}/>
@@ -28,6 +32,10 @@ pub view Scene() {
     <Aisle/>
     for who, passenger in game.preview.passengers key who {
       <Slot who={who} passenger={passenger}/>
+    }
+    if pointer.dragged_to is not none and game.hand is some(hand) and game.held_seat is some(seat) {
+      species = game.plan.passengers[hand.who].species
+      <Footprint class="footprint landing coat-{species.name}" cells={seat.cells(species)}/>
     }
     for figure in figures.all { <Commuter figure={figure}/> }
     for figure in figures.all {
