@@ -14,6 +14,9 @@ pub type Action =
   | put_down
   | earlier
   | later
+  | undo
+  | redo
+  | clear
 
 pub live all: List<Command<Action>> = [
   Command { id: :next_passenger, label: "Choose the next passenger", keys: "n" },
@@ -26,6 +29,8 @@ pub live all: List<Command<Action>> = [
   Command { id: :put_down, label: "Let go", keys: "escape" },
   Command { id: :earlier, label: "Show the stretch before", keys: "[" },
   Command { id: :later, label: "Show the stretch after", keys: "]" },
+  Command { id: :undo, label: "Undo", keys: "mod+z" },
+  Command { id: :redo, label: "Redo", keys: "mod+shift+z" },
 ]
 
 // The other keys are left to the browser while nobody is chosen, so that the arrows still scroll.
@@ -55,5 +60,8 @@ pub fn run(action: Action) {
     :put_down => game.put_down()
     :earlier => game.scrub_to(game.stretch - 1)
     :later => game.scrub_to(game.stretch + 1)
+    :undo => game.undo()
+    :redo => game.redo()
+    :clear => game.clear()
   }
 }

@@ -1,4 +1,5 @@
 // The puzzle that's on the screen, and the player's work on it.
+import extra/undo { History }
 import ../rules/access { Blockage }
 import ../rules/grid { Cell, Facing }
 import ../rules/handling
@@ -17,6 +18,7 @@ pub var train = Train { service: :dawn, day: 1 }
 var timetable = Timetable(@train)
 pub var plan = @timetable.blank()
 pub var hand: Hand? = none
+var history = History<Plan>.new()
 
 // The stretch of track that the floor plan shows.
 pub var stretch = 0
@@ -37,6 +39,11 @@ pub live refusal: Refusal? = if @hand is some(hand) and hand.hold is :over(seat)
 } else {
   none
 }
+
+// A passenger that's held over a seat counts as a step to undo.
+pub live can_undo = @history.can_undo() or @refusal is not none
+pub live can_redo = @history.can_redo()
+pub live has_anyone_sat = @plan.passengers.any(it => it.seat is not none)
 
 pub live blockages = access.blockages(@preview)
 pub live is_solved = access.is_solved(@preview)
@@ -74,7 +81,9 @@ pub fn put_down() { @hand = none }
 pub fn move_to(seat: Seat) {
   who = @hand?.who else return
   inside = handling.kept_inside(@plan.car, @plan.passengers[who].species, seat)
-  has_sat = @plan.seat(who, inside)
+  var changed = copy @plan
+  has_sat = changed.seat(who, inside)
+  adopt(changed)
   @hand = Hand { who, facing: seat.facing, hold: if has_sat { :resting } else { :over(inside) } }
 }
 
@@ -114,6 +123,28 @@ pub fn turn(about: Cell? = none) {
 
 pub fn send_back() {
   who = @hand?.who else return
-  @plan.unseat(who)
+  var changed = copy @plan
+  changed.unseat(who)
+  adopt(changed)
+  put_down()
+}
+
+pub fn clear() {
+  adopt(@timetable.blank())
+  put_down()
+}
+
+// Every change that the player makes to the plan comes through here.
+fn adopt(take changed: Plan) {
+  if changed != @plan { @history.record(replace(edit @plan, changed)) }
+}
+
+pub fn undo() {
+  if @refusal is none { @history.undo(edit @plan) }
+  put_down()
+}
+
+pub fn redo() {
+  @history.redo(edit @plan)
   put_down()
 }

@@ -17,14 +17,24 @@ pub view Desk() {
       }
     </div>
     <div class="tools">
-      <button disabled={game.hand is none} on.click={commands.run(:turn)}>
-        <Icon name={icons.rotate_cw}/><span>"Turn"</span>
-      </button>
-      <button disabled={game.held_seat is none} on.click={commands.run(:send_back)}>
-        <Icon name={icons.arrow_down_to_line}/><span>"Send back"</span>
-      </button>
+      <Tool action={:turn} icon={icons.rotate_cw} label="Turn" is_ready={game.hand is not none}/>
+      <Tool
+        action={:send_back}
+        icon={icons.arrow_down_to_line}
+        label="Send back"
+        is_ready={game.held_seat is not none}
+      />
+      <Tool action={:undo} icon={icons.undo_2} label="Undo" is_ready={game.can_undo}/>
+      <Tool action={:redo} icon={icons.redo_2} label="Redo" is_ready={game.can_redo}/>
+      <Tool action={:clear} icon={icons.eraser} label="Clear" is_ready={game.has_anyone_sat}/>
     </div>
   </section>
+}
+
+view Tool(action: commands.Action, icon: icons.Drawing, label: Str, is_ready: Bool) {
+  <button class="ghost" disabled={not is_ready} on.click={commands.run(action)}>
+    <Icon name={icon}/><span>{label}</span>
+  </button>
 }
 
 // The most pressing thing comes first.

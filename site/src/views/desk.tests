@@ -59,3 +59,29 @@ test "the buttons turn and send back whoever is chosen" {
   tab.click("Send back")
   expect presence(tab, "pteranodon") == "waiting"
 }
+
+fn seated(tab: BrowserTab) -> List<Text> { tab.texts(css(".ride.seated")) }
+
+test "Clear can be undone and redone, and a move into a wall isn't a step" {
+  tab = open_tab("/")
+  expect tab.is_disabled("Undo") and tab.is_disabled("Clear")
+  press_keys(tab, "n up up up n n n up")
+  tab.click("Clear")
+  expect seated(tab).is_empty()
+  tab.click("Undo")
+  expect seated(tab) == ["Terry", "Hank"]
+  press_keys(tab, "ctrl+z ctrl+z")
+  expect seated(tab).is_empty() and tab.is_disabled("Undo")
+  tab.click("Redo")
+  expect seated(tab) == ["Terry"]
+  press_keys(tab, "n n n n up")
+  expect tab.is_disabled("Redo")
+}
+
+test "Undo first takes back a move that didn't fit" {
+  tab = open_tab("/")
+  press_keys(tab, "n up left left n up left")
+  expect seated(tab) == ["Terry"]
+  tab.click("Undo")
+  expect seated(tab) == ["Terry", "Val"]
+}
