@@ -1,5 +1,6 @@
 // What the page calls things.
 import ./rules/access { Blockage }
+import ./rules/hint { Hint }
 import ./rules/passenger { Passenger, Ride }
 import ./rules/plan { Plan, Refusal }
 
@@ -46,4 +47,19 @@ pub fn explain_blockage(plan: Plan, blockage: Blockage) -> Text {
   way = if blockage.errand == :boarding { "on" } else { "off" }
   stop = station(blockage.errand.stop(passenger.ride))
   "{passenger.species.commuter} can't get {way} at {stop}, with no free floor to a door."
+}
+
+pub fn explain_hint(hint: Hint) -> Text {
+  name = hint.plan.passengers[hint.who].species.commuter
+  if not hint.was_seated { return "The conductor shows {name} to a seat." }
+  if hint.sent_back.is_empty() { return "The conductor asks {name} to move." }
+  displaced = names(hint.sent_back.map(who => hint.plan.passengers[who]))
+  "The conductor moves {name}, and sends {displaced} back."
+}
+
+// As in "Rex, Dot and Ken".
+pub fn names(passengers: [Passenger]) -> Text {
+  var all = passengers.map(it => "{it.species.commuter}")
+  last = all.pop() else return "nobody"
+  if all.is_empty() { last } else { "{all.join(", ")} and {last}" }
 }

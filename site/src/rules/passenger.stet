@@ -42,6 +42,9 @@ pub fn Passenger.cells(self) -> List<Cell> {
   seat.cells(@species)
 }
 
+// How much of the car it uses up: its cells, times the stretches that it rides.
+pub fn Passenger.bulk(self) -> Int { @species.shape().size * (@ride.leaves - @ride.boards) }
+
 pub fn Passenger.is_aboard(self, stretch: Int) -> Bool {
   @seat is not none and @ride.covers(stretch)
 }

@@ -84,18 +84,14 @@ fn pack(car: Car, service: Service, edit rng: Rng) -> Plan {
 fn tighten(edit plan: Plan, service: Service, edit rng: Rng) {
   wanted = plan.car.floor().size * service.stretches() * service.crowding / 100
   for _ in 0..most_swaps {
-    if plan.passengers.sum(bulk) >= wanted { return }
+    if plan.passengers.sum(it => it.bulk()) >= wanted { return }
     var rest = copy plan
     dismissed = rest.dismiss(rng.below(rest.passengers.size))
     newcomer = pick_commuter(rest, service, edit rng)
-    if bulk(newcomer) < bulk(dismissed) { continue }
+    if newcomer.bulk() < dismissed.bulk() { continue }
     swapped = squeeze_in(rest, newcomer, edit rng) else continue
     if is_fair(swapped, service) { plan = swapped }
   }
-}
-
-fn bulk(passenger: Passenger) -> Int {
-  passenger.species.shape().size * (passenger.ride.leaves - passenger.ride.boards)
 }
 
 fn pick_commuter(plan: Plan, service: Service, edit rng: Rng) -> Passenger {

@@ -17,6 +17,7 @@ pub type Action =
   | undo
   | redo
   | clear
+  | hint
 
 pub live all: List<Command<Action>> = [
   Command { id: :next_passenger, label: "Choose the next passenger", keys: "n" },
@@ -29,6 +30,7 @@ pub live all: List<Command<Action>> = [
   Command { id: :put_down, label: "Let go", keys: "escape" },
   Command { id: :earlier, label: "Show the stretch before", keys: "[" },
   Command { id: :later, label: "Show the stretch after", keys: "]" },
+  Command { id: :hint, label: "Ask for a hint", keys: "h" },
   Command { id: :undo, label: "Undo", keys: "mod+z" },
   Command { id: :redo, label: "Redo", keys: "mod+shift+z" },
 ]
@@ -63,5 +65,6 @@ pub fn run(action: Action) {
     :undo => game.undo()
     :redo => game.redo()
     :clear => game.clear()
+    :hint => game.take_hint()
   }
 }

@@ -3,6 +3,7 @@ import extra/undo { History }
 import ../rules/access { Blockage }
 import ../rules/grid { Cell, Facing }
 import ../rules/handling
+import ../rules/hint { Hint }
 import ../rules/passenger { Seat }
 import ../rules/plan { Plan, Refusal }
 import ../rules/service { Train }
@@ -19,6 +20,17 @@ var timetable = Timetable(@train)
 pub var plan = @timetable.blank()
 pub var hand: Hand? = none
 var history = History<Plan>.new()
+
+var last_hint: Hint? = none
+
+// A hint is news until the player changes the plan or chooses someone else.
+pub live fresh_hint: Hint? = if @last_hint is some(given)
+    and given.plan == @preview
+    and is_held(given.who) {
+  given
+} else {
+  none
+}
 
 // The stretch of track that the floor plan shows.
 pub var stretch = 0
@@ -132,6 +144,14 @@ pub fn send_back() {
 pub fn clear() {
   adopt(@timetable.blank())
   put_down()
+}
+
+pub fn take_hint() {
+  put_down()
+  given = hint.next(@plan, @last_hint?.goal else @timetable.solution) else return
+  adopt(given.plan)
+  pick(given.who)
+  @last_hint = given
 }
 
 // Every change that the player makes to the plan comes through here.

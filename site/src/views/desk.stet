@@ -27,6 +27,7 @@ pub view Desk() {
       <Tool action={:undo} icon={icons.undo_2} label="Undo" is_ready={game.can_undo}/>
       <Tool action={:redo} icon={icons.redo_2} label="Redo" is_ready={game.can_redo}/>
       <Tool action={:clear} icon={icons.eraser} label="Clear" is_ready={game.has_anyone_sat}/>
+      <Tool action={:hint} icon={icons.lightbulb} label="Hint" is_ready={not game.is_solved}/>
     </div>
   </section>
 }
@@ -45,6 +46,7 @@ fn advise() -> Text {
     return words.explain_refusal(game.plan, hand.who, refusal)
   }
 
+  if game.fresh_hint is some(hint) and not game.is_solved { return words.explain_hint(hint) }
   if game.blockages.first() is some(blockage) { return words.explain_blockage(game.plan, blockage) }
   if game.is_solved {
     return "Everyone fits, and everyone can reach a door. All aboard!"

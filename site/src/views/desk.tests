@@ -85,3 +85,20 @@ test "Undo first takes back a move that didn't fit" {
   tab.click("Undo")
   expect seated(tab) == ["Terry", "Val"]
 }
+
+test "each hint seats one commuter until the puzzle is solved, and can be undone" {
+  tab = open_tab("/")
+  tab.click("Hint")
+  expect notice(tab) == "The conductor shows Percy to a seat." and seated(tab) == ["Percy"]
+  tab.click("Undo")
+  expect seated(tab).is_empty()
+  press_keys(tab, "h h h h")
+  expect notice(tab) == "Everyone fits, and everyone can reach a door. All aboard!"
+  expect tab.is_disabled("Hint")
+}
+
+test "a hint moves someone who's in a hopeless seat" {
+  tab = open_tab("/")
+  press_keys(tab, "n n n n up h")
+  expect notice(tab) == "The conductor asks Hank to move."
+}

@@ -1,0 +1,46 @@
+import random
+import ./samples { seat_at }
+import ./service { Service, Train }
+import ./timetable { Timetable }
+
+const first = Train { service: :dawn, day: 1 }
+
+test "hints finish any puzzle, whatever mess the player has made" {
+  set_time_limit(120s)
+  timetable = Timetable(Train { service: each(Service.all), day: 2 })
+  var rng = random.new(each(0..4)), plan = timetable.blank()
+  for who in everyone(plan) {
+    if rng.choice(seats.open_seats(plan, who)) is some(seat) { expect plan.seat(who, seat) }
+  }
+
+  var goal = copy timetable.solution, hints = 0
+  while next(plan, goal) is some(hint) {
+    (plan, goal) = (hint.plan, hint.goal)
+    hints += 1
+    expect hints <= 2 * plan.passengers.size
+  }
+
+  expect access.is_solved(plan)
+}
+
+test "a hint keeps work that leads to a different solution" {
+  timetable = Timetable(first)
+  var plan = timetable.blank()
+  expect plan.seat(0, seat_at(0, 1))
+  expect misplaced(plan, timetable.solution) == [0]
+  hint = next(plan, timetable.solution) else panic("there's a hint")
+  expect hint.who != 0 and not hint.was_seated and hint.plan.passengers[0] == plan.passengers[0]
+}
+
+test "a hint moves someone who's sitting on the only doormat" {
+  timetable = Timetable(first)
+  var plan = timetable.blank()
+  expect plan.seat(3, seat_at(2, 2))
+  hint = next(plan, timetable.solution) else panic("there's a hint")
+  expect hint.who == 3 and hint.was_seated and access.is_passable(hint.plan)
+}
+
+test "there's no hint for a solved puzzle" {
+  solution = Timetable(first).solution
+  expect next(solution, solution) is none
+}
