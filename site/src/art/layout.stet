@@ -97,12 +97,15 @@ pub fn middle_of_body(species: Species, facing: Facing) -> Point {
   around(species.shape().map(cell => cell.facing(facing))).middle()
 }
 
-// A waiting passenger is drawn small, in the middle of its slot and above its ticket.
+// This leaves room under a waiting passenger for its ticket.
+pub fn standing_spot(plan: Plan, who: Int) -> Point {
+  slot(plan, who).middle().plus(Point { x: 0.0, y: -20.0 })
+}
+
 pub fn waiting(plan: Plan, who: Int, facing: Facing) -> Pose {
   middle = middle_of_body(plan.passengers[who].species, facing)
-  spot = slot(plan, who).middle().plus(Point { x: 0.0, y: -20.0 })
   Pose {
-    at: spot.minus(middle.times(waiting_scale)),
+    at: standing_spot(plan, who).minus(middle.times(waiting_scale)),
     degrees: degrees_of(facing),
     scale: waiting_scale,
   }

@@ -48,3 +48,9 @@ pub fn Pose.transform(self) -> Text {
 
 // Where the pose sends one unit east, which gives both its turn and its scale.
 pub fn Pose.x_axis(self) -> Point { Point { x: @scale, y: 0.0 }.rotated(@degrees) }
+
+// Goes from 0 to 1 as `part` does, starting and stopping gently.
+pub fn eased(part: F64) -> F64 {
+  inside = part.clamp(0.0, 1.0)
+  inside * inside * (3.0 - 2.0 * inside)
+}
