@@ -5,6 +5,7 @@
 @import "./css/dinosaur.css";
 @import "./css/timetable.css";
 @import "./css/desk.css";
+@import "./css/journey.css";
 
 @palette { color: #1f6f5c; gray: warm }
 

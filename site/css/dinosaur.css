@@ -44,8 +44,32 @@
   .glasses { fill: #ffffff80; stroke: #3a2a20; stroke-width: 3.5 }
   .mouth { fill: #5a1a2a }
   .tongue { fill: #ff8a9b; stroke: none }
+  .snore { fill: #d9f3ffc0; stroke: #6fb6d6; stroke-width: 2 }
   .paper { fill: #fffdf4; stroke: #57504a; stroke-width: 2 }
   .headline { stroke: #2b2622; stroke-width: 7; stroke-linecap: butt }
   .print { stroke: #a39b90; stroke-width: 2.5; stroke-linecap: butt }
   .comet { fill: #f0803c; stroke: none }
 }
+
+/* Fidgets. Each part moves about the origin of the group that it's drawn in. */
+@media (prefers-reduced-motion: no-preference) {
+  :is(.actor, .figure) .dinosaur {
+    .eyes { animation: blink 5s calc(var(--who) * -1.3s) infinite }
+    .yawn { transform-origin: 24px 0; animation: yawn 1.6s ease-in-out both }
+    .newspaper { transform-origin: 40px 0; animation: unfold 0.5s ease-out }
+    .snore { transform-origin: 32px 6px; animation: snore 1.1s ease-in-out alternate infinite }
+
+    &[data-mood="walking"] .foot { animation: step 0.18s alternate infinite }
+    &[data-mood="walking"] .foot.left { animation-direction: alternate-reverse }
+    &[data-mood="reading"] .pupils { animation: read 1.3s infinite }
+    &[data-mood="yawning"] .head { animation: stretch 1.6s ease-in-out }
+  }
+}
+
+@keyframes blink { 0%, 95%, 100% { scale: 1 } 97.5% { scale: 0.1 1 } }
+@keyframes yawn { 0%, 100% { scale: 0.15 0.6 } 35%, 75% { scale: 1.2 } }
+@keyframes stretch { 35%, 75% { scale: 1.25 } }
+@keyframes unfold { from { scale: 0.6 0.1 } }
+@keyframes snore { from { scale: 0.2 } }
+@keyframes step { from { translate: -8px } to { translate: 10px } }
+@keyframes read { 0%, 100% { translate: 1px 3px } 80% { translate: 1px -3px } }

@@ -65,6 +65,24 @@
   }
 }
 
+/* The train on the line, which is also the slider's handle. */
+.engine {
+  position: absolute;
+  top: 2.35rem;
+  left: calc(var(--at) * var(--column) - 1.1rem);
+  display: grid;
+  place-content: center;
+  width: 2.2rem;
+  height: 1.3rem;
+  border: 2px solid #7c5812;
+  border-radius: 0.3rem 0.8rem 0.8rem 0.3rem;
+  background: #f2c23e;
+  color: #4a350b;
+
+  svg { width: 1.1rem; height: 1.1rem }
+  &:not(.running) { transition: left 0.2s }
+}
+
 .thumbnails { display: flex; padding: 0.55rem 0 0.4rem }
 
 .thumbnail {
@@ -104,6 +122,7 @@
   font-weight: 600;
 
   svg { flex: 0 1 2.6rem; min-width: 0; width: auto; height: 85% }
+  &:disabled { opacity: 1 }
   &.seated { border-style: solid; background: color-mix(in srgb, var(--coat) 45%, var(--card)) }
   &.blocked { border-color: #d92d20 }
   &.blocked span::after { content: " !"; color: var(--destructive); font-weight: 800 }

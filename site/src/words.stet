@@ -3,6 +3,7 @@ import ./rules/access { Blockage }
 import ./rules/hint { Hint }
 import ./rules/passenger { Passenger, Ride }
 import ./rules/plan { Plan, Refusal }
+import ./rules/service { Service, Train }
 
 // The stops are in alphabetical order, so that a letter is enough on a ticket.
 const stations: List<Text> = [
@@ -62,4 +63,45 @@ pub fn names(passengers: [Passenger]) -> Text {
   var all = passengers.map(it => "{it.species.commuter}")
   last = all.pop() else return "nobody"
   if all.is_empty() { last } else { "{all.join(", ")} and {last}" }
+}
+
+pub fn announce(plan: Plan, stop: Int) -> Text {
+  off = getting("off", plan.passengers.filter(it => it.ride.leaves == stop))
+  on = getting("on", plan.passengers.filter(it => it.ride.boards == stop))
+  "This is {station(stop)}.{off}{on}"
+}
+
+fn getting(way: Str, passengers: [Passenger]) -> Text {
+  match passengers.size {
+    0 => ""
+    1 => " {names(passengers)} gets {way}."
+    else => " {names(passengers)} get {way}."
+  }
+}
+
+const headlines: List<Text> = [
+  "Bright new star nothing to worry about, say experts",
+  "Continents drift apart, but will stay friends",
+  "Mammals: a passing fad?",
+  "Tyrannosaur loses arm-wrestling final again",
+  "Tar pit reopens as spa. Nobody wants to leave",
+  "Feathers are in this spring",
+  "Fern prices at highest since the Triassic",
+  "Sauropod's sore throat enters third year",
+  "Volcano apologizes for outburst",
+  "Pteranodon not technically a dinosaur, court rules",
+  "Egg came first, inquiry finds",
+  "New star slightly larger today",
+  "Line repairs to finish by the late Cretaceous",
+]
+
+// What the passengers are reading along this stretch.
+pub fn headline(train: Train, stretch: Int) -> Text {
+  edition = train.day % headlines.size - 1 + 3 * Int(train.service) + stretch
+  "In the paper: “{headlines[edition.floor_mod(headlines.size)]}”"
+}
+
+pub fn report(plan: Plan, service: Service) -> Text {
+  squares = plan.passengers.sum(it => it.cells().size)
+  "The {service.departs} carried {plan.passengers.size} commuters today, fitting {squares} squares of dinosaur onto {plan.car.floor().size} squares of floor."
 }

@@ -8,7 +8,7 @@ import ./point { Pose, middle_of }
 pub view Dinosaur(species: Species, mood: Mood = :calm) {
   live body = anatomy.of(species)
 
-  <g class="dinosaur coat-{species.name}" data-mood={mood}>
+  <g class="dinosaur coat-{species.name}" data-mood={mood} style.--who={Int(species)}>
     <Feet body={@body}/>
     <Underneath species={species} body={@body}/>
     <path class="skin" d={@body.outline(1.0)}/>

@@ -20,6 +20,7 @@ pub view Head(species: Species, mood: Mood) {
       :worried => <path class="line" d="M -15 -5 l 3 -16 M -15 5 l 3 16 M 27 -8 q -7 8 0 16"/>
       else => <path class="line" d="M 22 -8 q 8 8 0 16"/>
     }
+    if mood == :dozing { <circle class="snore" cx="44" cy="12" r="13"/> }
   </g>
   if mood == :reading { <Newspaper/> }
 }

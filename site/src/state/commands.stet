@@ -1,6 +1,7 @@
 // The keyboard. One list feeds both the keys and the help that lists them.
 import widgets/shortcuts { Command }
 import ./game
+import ./playback
 import ./pointer
 
 pub type Action =
@@ -18,6 +19,7 @@ pub type Action =
   | redo
   | clear
   | hint
+  | depart
 
 pub live all: List<Command<Action>> = [
   Command { id: :next_passenger, label: "Choose the next passenger", keys: "n" },
@@ -31,17 +33,25 @@ pub live all: List<Command<Action>> = [
   Command { id: :earlier, label: "Show the stretch before", keys: "[" },
   Command { id: :later, label: "Show the stretch after", keys: "]" },
   Command { id: :hint, label: "Ask for a hint", keys: "h" },
+  Command { id: :depart, label: "Depart", keys: "d" },
   Command { id: :undo, label: "Undo", keys: "mod+z" },
   Command { id: :redo, label: "Redo", keys: "mod+shift+z" },
 ]
 
-// The other keys are left to the browser while nobody is chosen, so that the arrows still scroll.
-live available = @all.filter(command => game.hand is not none or not needs_a_passenger(command.id))
+live available = @all.filter(command => applies(command.id))
 
 var listener = shortcuts.Listener()
 
-fn needs_a_passenger(action: Action) -> Bool {
-  action is :left | :right | :up | :down | :turn | :send_back | :put_down
+// A key that doesn't apply is left to the browser, so the arrows scroll while nobody is chosen.
+fn applies(action: Action) -> Bool {
+  match action {
+    :earlier | :later => true
+    _ if playback.film is not none => false
+    :left | :right | :up | :down | :turn | :send_back | :put_down => game.hand is not none
+    :depart => game.is_solved
+    :hint => not game.is_solved
+    else => true
+  }
 }
 
 pub fn press(event: KeyEvent) {
@@ -60,11 +70,12 @@ pub fn run(action: Action) {
     :turn => pointer.turn()
     :send_back => game.send_back()
     :put_down => game.put_down()
-    :earlier => game.scrub_to(game.stretch - 1)
-    :later => game.scrub_to(game.stretch + 1)
+    :earlier => playback.scrub_to(game.stretch - 1)
+    :later => playback.scrub_to(game.stretch + 1)
     :undo => game.undo()
     :redo => game.redo()
     :clear => game.clear()
     :hint => game.take_hint()
+    :depart => playback.depart()
   }
 }

@@ -28,6 +28,9 @@ pub view Desk() {
       <Tool action={:redo} icon={icons.redo_2} label="Redo" is_ready={game.can_redo}/>
       <Tool action={:clear} icon={icons.eraser} label="Clear" is_ready={game.has_anyone_sat}/>
       <Tool action={:hint} icon={icons.lightbulb} label="Hint" is_ready={not game.is_solved}/>
+      <button class="primary onward" disabled={not game.is_solved} on.click={commands.run(:depart)}>
+        "Depart" <Icon name={icons.arrow_right}/>
+      </button>
     </div>
   </section>
 }

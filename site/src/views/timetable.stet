@@ -1,9 +1,11 @@
 // The line, with a small floor plan for each stretch, and everyone's ride drawn under it.
+import icons { Icon }
 import ../art/carriage { Box }
 import ../art/dinosaur { Dinosaur, Footprint }
 import ../art/layout
 import ../rules/passenger { Passenger }
 import ../state/game
+import ../state/playback
 import ../words
 import ./scene { Alarm }
 
@@ -39,6 +41,13 @@ view Line() {
         <li><b>{words.letter(stop)}</b> <span>{words.station(stop)}</span></li>
       }
     </ol>
+    <div
+      class="engine"
+      class.running={playback.film is not none}
+      style.--at={playback.film?.progress(playback.time) else (F64(game.stretch) + 0.5)}
+    >
+      <Icon name={icons.move_horizontal}/>
+    </div>
     <div class="thumbnails">
       for stretch in 0..@service.stretches() { <Thumbnail stretch={stretch}/> }
     </div>
@@ -49,7 +58,7 @@ view Line() {
       min="0"
       max={@service.stretches() - 1}
       value={game.stretch}
-      on.input={game.scrub_to(value)}
+      on.input={playback.scrub_to(value)}
       on.keydown={if event.key.starts_with("Arrow") { event.stop_propagation() }}
     />
   </div>
@@ -92,6 +101,7 @@ view RideBar(who: Size, passenger: Passenger) {
     class.blocked={game.blockages.any(it => it.who == who)}
     style.--boards={passenger.ride.boards}
     style.--leaves={passenger.ride.leaves}
+    disabled={playback.film is not none}
     aria-pressed={game.is_held(who)}
     aria-label="{words.introduce(passenger)} {words.whereabouts(passenger)}"
     on.click={if game.is_held(who) { game.put_down() } else { game.pick(who) }}

@@ -1,0 +1,72 @@
+import test_tabs { BrowserTab, becomes_true, css, open_tab, wait }
+import ../player { notice, press_keys }
+
+with test_tabs
+
+fn departed() -> BrowserTab {
+  tab = open_tab("/")
+  tab.set_frame_rate(10)
+  press_keys(tab, "h h h h")
+  tab.click("Depart")
+  tab
+}
+
+fn doings(tab: BrowserTab) -> Text {
+  cast = ["pteranodon", "velociraptor", "parasaurolophus", "ankylosaurus"]
+  cast.map(it => tab.attribute(css(".actor.coat-{it}"), "data-doing") else "?").join(" ")
+}
+
+fn door(tab: BrowserTab) -> Text? { tab.attribute(css(".door"), "data-open") }
+
+test "the train won't leave without everyone, or with someone boxed in" {
+  tab = open_tab("/")
+  press_keys(tab, "h h h d")
+  expect tab.is_disabled("Depart") and tab.count(css(".actor")) == 0
+  tab.click("Clear")
+  press_keys(tab, "n r r up right right n r r up up n up n r up right")
+  expect tab.count(css(".ride.seated")) == 4
+  tab.press("d")
+  expect tab.is_disabled("Depart") and tab.count(css(".actor")) == 0
+}
+
+test "the journey calls at each stop, and ends with the morning's figures" {
+  tab = departed()
+  expect notice(tab) == "This is Amber Gate. Terry, Val and Percy get on."
+  wait(2s)
+  expect door(tab) == "1.0" and doings(tab) == "boarding boarding waiting waiting"
+  wait(6s)
+  expect door(tab) == "0.0" and doings(tab) == "riding riding riding waiting"
+  expect tab.count(css(".actor .newspaper")) == 2 and tab.count(css(".actor .yawn")) == 1
+  expect notice(tab).starts_with("In the paper")
+  expect becomes_true(
+    5s,
+    () => notice(tab) == "This is Basalt Bay. Terry and Val get off. Hank gets on.",
+  )
+  expect tab.value("Stretch of the line") == "1"
+  expect becomes_true(30s, () => tab.is_visible("Everyone gets to work"))
+  expect doings(tab) == "arrived arrived arrived arrived"
+  expect notice(tab) == "This is Cycad Cross. Percy and Hank get off."
+  expect tab.is_visible(
+    "The 6:10 carried 4 commuters today, fitting 16 squares of dinosaur onto 15 squares of floor."
+  )
+}
+
+test "the journey can be paused, scrubbed, skipped and watched again" {
+  tab = departed()
+  tab.click("Pause")
+  wait(10s)
+  expect doings(tab) == "waiting waiting waiting waiting"
+  tab.type("Stretch of the line", "1")
+  expect doings(tab) == "arrived arrived riding riding"
+  tab.click("Skip to the end")
+  tab.click("Watch again")
+  wait(1s)
+  expect doings(tab) == "boarding waiting waiting waiting" and tab.count(css(".ending")) == 0
+}
+
+test "the keys can't change the plan during the journey, and it's all there afterward" {
+  tab = departed()
+  press_keys(tab, "n backspace ctrl+z")
+  tab.click("Back to the plan")
+  expect tab.count(css(".ride.seated")) == 4 and tab.is_enabled("Depart")
+}
