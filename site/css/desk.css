@@ -24,4 +24,4 @@
 .tools { display: flex; align-items: center; gap: 0.4rem }
 
 .onward { margin-left: auto; padding-inline: 1.25rem; font-size: 1rem }
-.onward:not(:disabled) { box-shadow: 0 0 0 3px #f2c23e }
+.onward.primary:not(:disabled) { box-shadow: 0 0 0 3px #f2c23e }

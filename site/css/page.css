@@ -17,6 +17,33 @@
   h1 { margin: 0; font-size: 1.45rem; white-space: nowrap; color: inherit }
 }
 
+.masthead a { color: inherit; text-decoration: none }
+.masthead a[href]:hover { background: #ffffff1f }
+.masthead :focus-visible { outline-color: #fdf6e3 }
+.masthead svg { width: 1.1rem; height: 1.1rem }
+
+.departures {
+  display: flex;
+  gap: 0.25rem;
+  margin-inline: auto;
+
+  a { display: grid; justify-items: center; padding: 0.2rem 0.7rem; border-radius: 0.5rem; line-height: 1.2 }
+  a[href][aria-current] { background: #f2c23e; color: #2b2118 }
+  b { display: flex; align-items: center; gap: 0.2rem; font-size: 1rem }
+  small { color: inherit; font-size: 0.72rem; white-space: nowrap }
+}
+
+.days {
+  display: flex;
+  align-items: center;
+
+  a { display: grid; place-content: center; width: 2.1rem; height: 2.1rem; border-radius: 0.5rem }
+  a:not([href]) { opacity: 0.35 }
+  .day { display: flex; align-items: center; gap: 0.2rem; font-weight: 600; white-space: nowrap }
+}
+
+.finished { display: flex }
+
 main {
   display: grid;
   grid-template: "stage timetable" minmax(0, 1fr) "desk timetable" auto / minmax(0, 1fr) 28rem;

@@ -1,15 +1,34 @@
 // A puzzle about fitting dinosaurs into a train car, as they get on and off along the line.
+import router
+import ./state/address
 import ./state/commands
+import ./state/diary
+import ./state/game
 import ./state/playback
+import ./state/pointer
 import ./views/desk { Desk }
 import ./views/journey { JourneyDesk, JourneyScene }
+import ./views/masthead { Masthead }
 import ./views/scene { Scene }
 import ./views/timetable { Timetable }
 
+task follow_the_address {
+  restart on address.train
+
+  wanted = address.train else return router.replace(address.of(game.train))
+  if wanted != game.train {
+    pointer.cancel()
+    playback.stop()
+    game.open(wanted)
+  }
+
+  diary.note_visit(wanted)
+}
+
 view Page() {
   <div class="page" on.keydown={commands.press(event)}>
-    <header class="masthead"><h1>"The Dinosaur Commute"</h1></header>
-    <main>
+    <Masthead/>
+    <main key={game.train}>
       if playback.film is some(film) {
         <div class="stage"><JourneyScene film={film}/></div>
         <JourneyDesk film={film}/>

@@ -1,4 +1,5 @@
-import test_tabs { css, open_tab }
+import test_tabs { BrowserTab, css, open_blank_tab, open_tab }
+import ./player { press_keys }
 
 with test_tabs
 
@@ -6,4 +7,81 @@ test "the first train's commuters wait on the platform with their tickets" {
   tab = open_tab("/")
   expect tab.texts(css(".ticket")) == ["Terry A→B", "Val A→B", "Percy A→C", "Hank B→C"]
   expect tab.count(css(".tile")) == 15 and tab.count(css(".door")) == 1
+}
+
+fn seated(tab: BrowserTab) -> List<Text> { tab.texts(css(".ride.seated")) }
+
+test "the address names the train, and gives a friend the same puzzle" {
+  tab = open_tab("/")
+  expect tab.address() == "/?train=dawn&day=1"
+  tab.click(css(".departures a", showing: "Early Bird"))
+  yesterday = tab.texts(css(".ticket"))
+  tab.click("Next day")
+  expect tab.address() == "/?train=early&day=2" and tab.count(css(".ticket")) == 6
+  expect tab.texts(css(".ticket")) != yesterday
+  expect open_tab(tab.address(), browser: "friend").texts(css(".ticket"))
+    == tab.texts(css(".ticket"))
+  tab.back()
+  expect tab.texts(css(".ticket")) == yesterday
+}
+
+test "a mangled address still gives a puzzle" {
+  tab = open_tab(each("/?train=ghost", "/?train=dawn&day=0", "/?train=dawn&day=x", "/?day=2"))
+  expect tab.texts(css(".day")) == ["Day 1"] and tab.count(css(".ticket")) == 4
+}
+
+test "each train keeps its own work, but Undo doesn't reach back to another's" {
+  tab = open_tab("/")
+  press_keys(tab, "h h ctrl+z ]")
+  tab.click("Next day")
+  expect seated(tab).is_empty() and tab.is_disabled("Undo")
+  press_keys(tab, "h h h")
+  tab.visit("/")
+  expect tab.address() == "/?train=dawn&day=2" and seated(tab).size == 3
+  tab.click("Previous day")
+  expect seated(tab) == ["Percy"]
+}
+
+test "departing ticks off the train, and the next one starts with its planning" {
+  tab = open_tab("/")
+  press_keys(tab, "h h h h")
+  expect tab.count(css(".finished")) == 0
+  tab.press("d")
+  tab.click("Next train")
+  expect tab.address() == "/?train=early&day=1" and tab.is_disabled("Depart")
+  tab.reload()
+  expect tab.count(css(".finished")) == 1
+    and tab.count(css(".departures a:first-child .finished")) == 1
+}
+
+test "saved seats that break the rules aren't restored" {
+  tab = open_blank_tab()
+  middle = `{"pivot":{"x":1,"y":1},"facing":"east"}`
+  far_away = `{"pivot":{"x":9223372036854775807,"y":1},"facing":"east"}`
+  seats = "[{middle},{middle},{far_away},{middle}]"
+  tab.store(
+    :local,
+    "dinosaur-commute",
+    `{"drafts":[{"train":{"service":"dawn","day":1},"seats":` + seats + "}]}",
+  )
+  tab.visit("/")
+  expect seated(tab) == ["Terry", "Hank"]
+}
+
+test "two tabs don't erase each other's trains" {
+  (one, two) = (open_tab("/?train=dawn&day=1"), open_tab("/?train=early&day=1"))
+  one.press("h")
+  press_keys(two, "h h")
+  one.press("h")
+  two.reload()
+  one.reload()
+  expect seated(one).size == 2 and seated(two).size == 2
+}
+
+test "the puzzle can be played when nothing can be saved" {
+  tab = open_blank_tab()
+  tab.set_storage_full(true)
+  tab.visit("/")
+  press_keys(tab, "h h h h d")
+  expect tab.is_visible("Pause")
 }

@@ -14,7 +14,9 @@ const on_the_route = 0.78
 pub fn Walk.new(plan: Plan, who: Size, errand: Errand) -> Walk {
   passenger = plan.passengers[who]
   seat = layout.seated(passenger.seat else panic("only a solved plan is played"))
-  aisle = (access.way_to(plan, passenger, errand) else panic("only a solved plan is played")).map(middle_of)
+  aisle = (access.way_to(plan, passenger, errand) else panic("only a solved plan is played")).map(
+    middle_of
+  )
   outside = aisle[0].plus(Point { x: 0.0, y: 125.0 })
   route = [layout.standing_spot(plan, who), outside] + aisle
   Walk { route, seat, middle: layout.middle_of_body(passenger.species, :east), errand }
@@ -26,7 +28,8 @@ pub fn Walk.pose(self, part: F64) -> Pose {
   along = min(1.0, part / on_the_route)
   settled = point.eased((part - on_the_route) / (1.0 - on_the_route))
   center = @spot(along).toward(@seat.at.plus(@middle.rotated(@seat.degrees)), settled)
-  degrees = turn_toward(turn_toward(0.0, @heading(along), point.eased(along * 8.0)), @seat.degrees, settled)
+  degrees =
+    turn_toward(turn_toward(0.0, @heading(along), point.eased(along * 8.0)), @seat.degrees, settled)
   scale = layout.waiting_scale + (1.0 - layout.waiting_scale) * settled
   Pose { at: center.minus(@middle.rotated(degrees).times(scale)), degrees, scale }
 }

@@ -15,10 +15,25 @@ pub Service is Json
 
 pub fn Service.stretches(self) -> Int { @stops - 1 }
 
-pub fn Service.next(self) -> Service? { Service.all.get(Int(self) + 1) }
-
 pub type Day = Int where it >= 1
 
 // A service has different commuters each day, and the same ones for everybody on a given day.
 pub data Train { service: Service, day: Day }
 pub Train is Json
+
+pub fn Train.days_later(self, days: Int) -> Train? {
+  Train { ..self, day: try Day.of(try @day.checked_add(days)) }
+}
+
+// After the last train of the morning comes the first of the next day.
+pub fn Train.following(self) -> Train? {
+  service =
+    Service.all.get(Int(@service) + 1) else return Train { ..self, service: :dawn }.days_later(1)
+  Train { ..self, service }
+}
+
+test "trains follow one another through the morning, and on to the next day" {
+  expect Train { service: :dawn, day: 3 }.following() == Train { service: :early, day: 3 }
+  expect Train { service: :express, day: 3 }.following() == Train { service: :dawn, day: 4 }
+  expect Train { service: :express, day: Int.max_value() }.following() is none
+}

@@ -8,6 +8,8 @@ import ../rules/passenger { Seat }
 import ../rules/plan { Plan, Refusal }
 import ../rules/service { Train }
 import ../rules/timetable { Timetable }
+import ./address
+import ./diary
 
 // A chosen passenger rests wherever the plan has it, unless it's held over a seat that it hasn't
 // taken, or has been dragged outside the car.
@@ -15,9 +17,9 @@ pub type Hold = resting | over(Seat) | outside
 
 pub data Hand { who: Size, facing: Facing, hold: Hold = :resting }
 
-pub var train = Train { service: :dawn, day: 1 }
+pub var train = address.train else diary.last_train
 var timetable = Timetable(@train)
-pub var plan = @timetable.blank()
+pub var plan = diary.restore(@train, @timetable.blank())
 pub var hand: Hand? = none
 var history = History<Plan>.new()
 
@@ -69,6 +71,14 @@ fn previewed(take plan: Plan, hand: Hand?) -> Plan {
   if hold != :resting { plan.unseat(who) }
   if hold is :over(seat) { _ = plan.seat(who, seat) }
   plan
+}
+
+pub fn open(wanted: Train) {
+  @train = wanted
+  @timetable = Timetable(wanted)
+  @plan = diary.restore(wanted, @timetable.blank())
+  (@hand, @last_hint, @stretch) = (none, none, 0)
+  @history.clear()
 }
 
 pub fn is_held(who: Int) -> Bool { @hand?.who == who }
@@ -156,15 +166,17 @@ pub fn take_hint() {
 
 // Every change that the player makes to the plan comes through here.
 fn adopt(take changed: Plan) {
-  if changed != @plan { @history.record(replace(edit @plan, changed)) }
+  if changed == @plan { return }
+  @history.record(replace(edit @plan, changed))
+  diary.save(@train, @plan)
 }
 
 pub fn undo() {
-  if @refusal is none { @history.undo(edit @plan) }
+  if @refusal is none and @history.undo(edit @plan) { diary.save(@train, @plan) }
   put_down()
 }
 
 pub fn redo() {
-  @history.redo(edit @plan)
+  if @history.redo(edit @plan) { diary.save(@train, @plan) }
   put_down()
 }

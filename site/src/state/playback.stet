@@ -1,5 +1,6 @@
 // Plays the finished journey. There's no film while the player is planning.
 import ../art/film { Film }
+import ./diary
 import ./game
 
 pub var film: Film? = none
@@ -11,6 +12,7 @@ pub live is_over = @film is some(film) and @time >= film.length()
 pub fn depart() {
   game.put_down()
   @film = Film.of(game.plan, game.train.service.stops) else return
+  diary.note_finish(game.train)
   replay()
 }
 

@@ -6,6 +6,7 @@ import ../art/film { Actor, Film }
 import ../art/layout
 import ../art/scenery { Ground, Patterns, Platform }
 import ../rules/species { Species }
+import ../state/address
 import ../state/game
 import ../state/playback
 import ../words
@@ -84,6 +85,11 @@ pub view JourneyDesk(film: Film) {
       <button class="ghost" disabled={playback.is_over} on.click={playback.skip()}>
         <Icon name={icons.skip_forward}/><span>"Skip to the end"</span>
       </button>
+      if game.train.following() is some(next) {
+        <a class="button onward" class.primary={playback.is_over} href={address.of(next)}>
+          "Next train" <Icon name={icons.arrow_right}/>
+        </a>
+      }
     </div>
   </section>
 }

@@ -1,0 +1,40 @@
+// The title, and the departure board from which a puzzle is chosen.
+import icons { Icon }
+import ../rules/service { Service, Train }
+import ../state/address
+import ../state/diary
+import ../state/game
+
+pub view Masthead() {
+  <header class="masthead">
+    <h1>"The Dinosaur Commute"</h1>
+    <nav class="departures" aria-label="Trains">
+      for service in Service.all { <Departure service={service}/> }
+    </nav>
+    <nav class="days" aria-label="Days">
+      <DayLink train={game.train.days_later(-1)} label="Previous day" icon={icons.chevron_left}/>
+      <span class="day">"Day {game.train.day}" <Tick train={game.train}/></span>
+      <DayLink train={game.train.days_later(1)} label="Next day" icon={icons.chevron_right}/>
+    </nav>
+  </header>
+}
+
+view Departure(service: Service) {
+  live is_current = service == game.train.service
+  live train = if @is_current { game.train } else { diary.latest(service) }
+
+  <a href={address.of(@train)} aria-current={if @is_current { "page" }}>
+    <b>{service.departs} <Tick train={@train}/></b>
+    <small>{service.title}</small>
+  </a>
+}
+
+view DayLink(train: Train?, label: Str, icon: icons.Drawing) {
+  <a href={train.map(address.of)} aria-label={label}><Icon name={icon}/></a>
+}
+
+view Tick(train: Train) {
+  if diary.finished.has(train) {
+    <span class="finished" role="img" aria-label="finished"><Icon name={icons.check}/></span>
+  }
+}
