@@ -6,6 +6,8 @@
 @import "./css/timetable.css";
 @import "./css/desk.css";
 @import "./css/journey.css";
+@import "./css/help.css";
+@import "./css/narrow.css";
 
 @palette { color: #1f6f5c; gray: warm }
 

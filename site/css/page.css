@@ -19,8 +19,8 @@
 
 .masthead a { color: inherit; text-decoration: none }
 .masthead a[href]:hover { background: #ffffff1f }
-.masthead :focus-visible { outline-color: #fdf6e3 }
-.masthead svg { width: 1.1rem; height: 1.1rem }
+.masthead :is(a, .help):focus-visible { outline-color: #fdf6e3 }
+.masthead nav svg { width: 1.1rem; height: 1.1rem }
 
 .departures {
   display: flex;

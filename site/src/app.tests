@@ -85,3 +85,20 @@ test "the puzzle can be played when nothing can be saved" {
   press_keys(tab, "h h h h d")
   expect tab.is_visible("Pause")
 }
+
+test "the help lists the keys, and they do nothing behind it" {
+  tab = open_tab("/")
+  tab.click("How to play")
+  expect tab.has_text(css("dialog"), "Ask for a hint")
+  press_keys(tab, "h escape")
+  expect tab.count(css("dialog")) == 0 and seated(tab).is_empty()
+}
+
+test "on a phone, the largest train's floor, buttons and line all show at once" {
+  tab = open_tab("/?train=express&day=1")
+  tab.resize(each(360, 390), 800)
+  expect not tab.overflows_horizontally(css("html"))
+    and not tab.overflows_horizontally(css(".desk"))
+  line = tab.bounding_box(css(".line-map"))
+  expect line.y + line.height <= 800.0 and tab.bounding_box(css("#scene .floor")).width > 300.0
+}

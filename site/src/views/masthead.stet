@@ -4,6 +4,7 @@ import ../rules/service { Service, Train }
 import ../state/address
 import ../state/diary
 import ../state/game
+import ./help { HelpButton }
 
 pub view Masthead() {
   <header class="masthead">
@@ -16,6 +17,7 @@ pub view Masthead() {
       <span class="day">"Day {game.train.day}" <Tick train={game.train}/></span>
       <DayLink train={game.train.days_later(1)} label="Next day" icon={icons.chevron_right}/>
     </nav>
+    <HelpButton/>
   </header>
 }
 

@@ -7,6 +7,7 @@ import ../rules/passenger { Passenger }
 import ../state/game
 import ../state/playback
 import ../words
+import ./help { HouseRules }
 import ./scene { Alarm }
 
 pub view Timetable() {
@@ -28,6 +29,8 @@ pub view Timetable() {
         }
       </ul>
     </div>
+    // The first trains leave room for the rules, and that's when they're needed.
+    if @service is :dawn | :early { <HouseRules/> }
   </section>
 }
 

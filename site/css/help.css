@@ -1,0 +1,31 @@
+.masthead .help { color: inherit }
+.masthead .help:hover { background: #ffffff1f }
+.masthead .help svg { width: 1.4rem; height: 1.4rem }
+
+.how-to-play {
+  width: min(50rem, 100vw - 2rem);
+  max-width: none;
+
+  header { display: flex; align-items: center; justify-content: space-between }
+  h2 { margin: 0 }
+  p { margin: 0.75rem 0 0 }
+  .columns { --gap: 2rem }
+}
+
+.house-rules {
+  display: grid;
+  gap: 0.5rem;
+  margin: 0;
+  padding-left: 1.3rem;
+  line-height: 1.35;
+
+  li { margin: 0 }
+  li::marker { font-weight: 700 }
+}
+
+.timetable .house-rules {
+  margin: auto 1rem 0.25rem;
+  padding: 0.85rem 1rem 0.85rem 2.1rem;
+  border-radius: 0.6rem;
+  background: var(--muted);
+}

@@ -1,0 +1,33 @@
+@media (max-width: 72rem) {
+  main { grid-template-columns: minmax(0, 1fr) 24rem }
+  .departures small { display: none }
+  .departures a { padding-block: 0.4rem }
+
+  /* The buttons keep their names for screen readers. */
+  .tools .ghost span { position: absolute; width: 1px; height: 1px; overflow: hidden; clip-path: inset(50%) }
+}
+
+/* On a phone or an upright tablet, the timetable goes under the scene and the page scrolls. */
+@media (max-width: 52rem) {
+  .page { display: block; height: auto }
+  main { display: block }
+
+  .masthead { flex-wrap: wrap; gap: 0.2rem 0.25rem; padding: 0.4rem 0.5rem }
+  .masthead h1 { flex: 1 1 0; min-width: 0; font-size: clamp(0.9rem, 4vw, 1.45rem); line-height: 1.1; white-space: normal }
+  .departures { order: 1; width: 100% }
+  .departures a { flex: 1; padding-inline: 0 }
+
+  .stage { height: min(94vw, max(58dvh, 17rem)) }
+
+  .desk { gap: 0.2rem; padding: 0.3rem 0.5rem 0.5rem }
+  .notice { padding-inline: 0.4rem; font-size: 0.88rem }
+  .tools { gap: 0 }
+  .tools .ghost { flex: 0 1 2.9rem; min-width: 0; height: 2.6rem; padding: 0 }
+  .tools .ghost svg { width: 1.25rem; height: 1.25rem }
+  .onward { padding-inline: 0.75rem }
+
+  .timetable { border-top: 1px solid var(--border); border-left: 0 }
+  .timetable h2 { font-size: 0.92rem }
+  .chart { margin-inline: 1.6rem }
+  .ride { gap: 0.1rem; font-size: 0.72rem }
+}

@@ -1,0 +1,46 @@
+// How to play.
+import icons { Icon }
+import widgets/dialog
+import widgets/shortcuts
+import ../state/commands
+
+pub view HelpButton() {
+  var is_open = false
+
+  <button class="help ghost icon" aria-label="How to play" on.click={@is_open = true}>
+    <Icon name={icons.circle_question_mark}/>
+  </button>
+  if @is_open {
+    <dialog.Dialog class="how-to-play" aria-labelledby="how-to-play" on.close={@is_open = false}>
+      <header>
+        <h2 id="how-to-play">"How to play"</h2>
+        <button class="ghost icon" aria-label="Close" on.click={@is_open = false}><Icon name={icons.x}/></button>
+      </header>
+      <div class="columns">
+        <div>
+          <HouseRules/>
+          <p>
+            "Drag a commuter to move it, or tap it and then tap the floor. Tap it again, or right-click, to turn it. "
+            "Anyone that it will meet elsewhere on its ride shows faintly."
+          </p>
+          <p>"Every train can be solved. A hint seats one commuter, and keeps your work if it can see a way to."</p>
+        </div>
+        <shortcuts.Sheet commands={commands.all}/>
+      </div>
+    </dialog.Dialog>
+  }
+}
+
+pub view HouseRules() {
+  <ol class="house-rules">
+    <li><b>"Seat everyone. "</b> "Each commuter keeps one seat for the whole ride."</li>
+    <li>
+      <b>"Use the floor twice. "</b>
+      "Two commuters can have the same square if their rides don't overlap. Slide along the line to see who is aboard when."
+    </li>
+    <li>
+      <b>"Leave an aisle. "</b>
+      "The lit floor leads to a door. Each commuter has to touch it on the first and the last stretch of their ride, and nobody makes way."
+    </li>
+  </ol>
+}
