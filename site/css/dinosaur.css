@@ -14,7 +14,7 @@
 .coat-brachiosaurus { --coat: #a184e8; --trim: #eadfff }
 
 .footprint {
-  --tint: color-mix(in srgb, var(--coat) 38%, white);
+  --tint: color-mix(in srgb, var(--coat) 48%, white);
   fill: var(--tint);
   stroke: var(--tint);
   stroke-width: 29;

@@ -9,7 +9,7 @@
   .patch { fill: transparent; transition: fill 0.15s }
   &:hover .patch { fill: #ffffff70 }
   &.held .patch { fill: #fffdf6; stroke: var(--coat); stroke-width: 4 }
-  .footprint { opacity: 0.75 }
+  .footprint { --tint: var(--coat); opacity: 0.4 }
   .tick { fill: none; stroke: #1f6f5c; stroke-width: 6; stroke-linecap: round; stroke-linejoin: round }
 }
 

@@ -45,7 +45,7 @@ pub view Carriage(car: Car, doors_open: F64) {
 
 view Door(open: F64) {
   <g class="door" data-open={open.to_fixed(1)}>
-    <rect class="sill" x="-46" y="-1" width="92" height="34"/>
+    <rect class="sill" x="-46" y="-1" width="92" height={24.0 + 10.0 * open}/>
     for side in [-1, 1] {
       <rect
         class="leaf"

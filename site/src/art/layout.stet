@@ -49,7 +49,7 @@ pub fn around(cells: [Cell]) -> Area {
 }
 
 pub const wall = 22.0
-pub const waiting_scale = 0.33
+pub const waiting_scale = 0.315
 
 const verge = 70.0
 const platform_edge = 78.0

@@ -14,7 +14,9 @@ pub view HelpButton() {
     <dialog.Dialog class="how-to-play" aria-labelledby="how-to-play" on.close={@is_open = false}>
       <header>
         <h2 id="how-to-play">"How to play"</h2>
-        <button class="ghost icon" aria-label="Close" on.click={@is_open = false}><Icon name={icons.x}/></button>
+        <button class="ghost icon" aria-label="Close" on.click={@is_open = false}>
+          <Icon name={icons.x}/>
+        </button>
       </header>
       <div class="columns">
         <div>
@@ -23,7 +25,9 @@ pub view HelpButton() {
             "Drag a commuter to move it, or tap it and then tap the floor. Tap it again, or right-click, to turn it. "
             "Anyone that it will meet elsewhere on its ride shows faintly."
           </p>
-          <p>"Every train can be solved. A hint seats one commuter, and keeps your work if it can see a way to."</p>
+          <p>
+            "Every train can be solved. A hint seats one commuter, and keeps your work if it can see a way to."
+          </p>
         </div>
         <shortcuts.Sheet commands={commands.all}/>
       </div>

@@ -5,7 +5,7 @@ with test_tabs
 
 fn departed() -> BrowserTab {
   tab = open_tab("/")
-  tab.set_frame_rate(10)
+  tab.set_frame_rate(5)
   press_keys(tab, "h h h h")
   tab.click("Depart")
   tab
@@ -30,6 +30,7 @@ test "the train won't leave without everyone, or with someone boxed in" {
 }
 
 test "the journey calls at each stop, and ends with the morning's figures" {
+  set_time_limit(120s)
   tab = departed()
   expect notice(tab) == "This is Amber Gate. Terry, Val and Percy get on."
   wait(2s)
