@@ -102,3 +102,8 @@ test "on a phone, the largest train's floor, buttons and line all show at once" 
   line = tab.bounding_box(css(".line-map"))
   expect line.y + line.height <= 800.0 and tab.bounding_box(css("#scene .floor")).width > 300.0
 }
+
+test "clicking about at random breaks nothing" {
+  set_time_limit(120s)
+  open_tab("/?train=early&day=1").run_random_steps(60)
+}

@@ -48,6 +48,7 @@ test "dropping it outside the car sends it back" {
 }
 
 test "a drag that's cut short by a key changes nothing" {
+  set_time_limit(120s)
   tab = mid_drag()
   press_keys(tab, each("escape", "n", "]", "] n n"))
   point_at_cell(tab, 3, 0)

@@ -1,14 +1,16 @@
 // What the conductor has to say, and the buttons under the scene.
 import icons { Icon }
+import ../rules/access { Blockage }
+import ../rules/hint { Hint }
 import ../state/commands
 import ../state/game
 import ../words
 
 pub view Desk() {
   <section class="desk" aria-label="Controls">
-    <div class="notice" class.trouble={game.refusal is not none or not game.blockages.is_empty()}>
+    <div class="notice" class.trouble={game.refusal is not none or @nearest_blockage is not none}>
       <p role="status">{@advice}</p>
-      if game.refusal is none and game.blockages.first() is some(blockage) {
+      if game.refusal is none and @nearest_blockage is some(blockage) {
         if game.stretch_of(blockage) != game.stretch {
           <button class="small" on.click={game.scrub_to(game.stretch_of(blockage))}>
             "Show me"
@@ -41,6 +43,16 @@ view Tool(action: commands.Action, icon: icons.Drawing, label: Str, is_ready: Bo
   </button>
 }
 
+live told_hint: Hint? = if game.is_solved { none } else { game.fresh_hint }
+
+// Trouble on the stretch that's showing is told first, and all of it waits while a hint is
+// explained.
+live nearest_blockage: Blockage? = if @told_hint is not none {
+  none
+} else {
+  game.blockages.min_by(it => (game.stretch_of(it) - game.stretch).abs())
+}
+
 // The most pressing thing comes first.
 live advice = advise()
 
@@ -49,8 +61,8 @@ fn advise() -> Text {
     return words.explain_refusal(game.plan, hand.who, refusal)
   }
 
-  if game.fresh_hint is some(hint) and not game.is_solved { return words.explain_hint(hint) }
-  if game.blockages.first() is some(blockage) { return words.explain_blockage(game.plan, blockage) }
+  if @told_hint is some(hint) { return words.explain_hint(hint) }
+  if @nearest_blockage is some(blockage) { return words.explain_blockage(game.plan, blockage) }
   if game.is_solved {
     return "Everyone fits, and everyone can reach a door. All aboard!"
   }

@@ -102,3 +102,19 @@ test "a hint moves someone who's in a hopeless seat" {
   press_keys(tab, "n n n n up h")
   expect notice(tab) == "The conductor asks Hank to move."
 }
+
+test "the conductor speaks first of the trouble that's on the screen" {
+  tab = open_tab("/")
+  press_keys(tab, "n n n up escape")
+  expect notice(tab) == "Percy can't get on at Amber Gate, with no free floor to a door."
+  tab.press("]")
+  expect notice(tab) == "Percy can't get off at Cycad Cross, with no free floor to a door."
+  expect tab.count("Show me") == 0
+}
+
+test "a passenger that's too long to lie across the car is told so" {
+  tab = open_tab("/?train=early&day=1")
+  press_keys(tab, "n r up")
+  expect notice(tab) == "Dot can't sit in a wall or a fern. Move or turn to fit."
+  expect seated(tab).is_empty()
+}
