@@ -107,3 +107,10 @@ test "clicking about at random breaks nothing" {
   set_time_limit(120s)
   open_tab("/?train=early&day=1").run_random_steps(60)
 }
+
+test "what's redone is saved" {
+  tab = open_tab("/")
+  press_keys(tab, "h ctrl+z ctrl+shift+z")
+  tab.reload()
+  expect seated(tab) == ["Percy"]
+}

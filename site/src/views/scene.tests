@@ -54,3 +54,10 @@ test "those who have left make room, and those who are still to board don't" {
   press_keys(tab, "up left")
   expect presence(tab, "parasaurolophus") == "lifted"
 }
+
+test "a cell isn't marked as contested for someone who'll have left by then" {
+  tab = open_tab("/")
+  press_keys(tab, "n up left left n n up up right n up up")
+  expect presence(tab, "ankylosaurus") == "lifted" and tab.count(css(".contested")) == 1
+  expect tab.attribute(css(".contested"), "transform") == "translate(200.0 0.0)"
+}

@@ -45,3 +45,12 @@ test "each bar runs from its first stop to its last" {
     expect (bars[who].x + bars[who].width - stops[leaves]).abs() < 4.0
   }
 }
+
+test "a thumbnail has a passenger where the floor plan does" {
+  tab = open_tab("/")
+  press_keys(tab, "n n up right")
+  floor = tab.bounding_boxes(css(".thumbnail:first-child .inside"))[0]
+  val = tab.bounding_box(css(".thumbnail .footprint"))
+  cell = floor.width / 5.0
+  expect ((val.x - floor.x) / cell).round() == 3.0 and ((val.y - floor.y) / cell).round() == 1.0
+}
