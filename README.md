@@ -59,8 +59,8 @@ These are proved, for every call that returns:
 
 These are only tested:
 
-- Which cells a shape covers once it's turned and placed, and which cells are floor or are at a door.
-  The proofs take those as given.
+- Which cells a shape covers once it's turned and placed, which stretches a ride covers, and which
+  cells are floor or are at a door. The proofs take those as given.
 - That the generator does return, with the full number of commuters and more dinosaur than floor. The
   tests try twelve days of each train, and check the seatings with a separate, plain model.
 - That hints end in a solution.
