@@ -54,16 +54,38 @@ test "departing ticks off the train, and the next one starts with its planning" 
     and tab.count(css(".departures a:first-child .finished")) == 1
 }
 
+// rules/published.tests pins the puzzles in native code. These two do it in the page's JavaScript.
+test "an old link gives the same puzzle, even if its day is too large for a JavaScript number" {
+  tab = open_tab("/?train=express&day=9007199254740993")
+  expect tab.texts(css(".ticket")) == [
+    "Dot A→B", "Gail A→C", "Trish A→D", "Hank A→D", "Percy B→E", "Pip B→F", "Brenda C→D", "Ken D→E",
+    "Stella D→F", "Val D→F", "Rex E→F", "Terry E→F",
+  ]
+}
+
+test "a solution that the first version of the page saved is still a solution" {
+  seats = [
+    (2, 1, "north"), (0, 3, "east"), (5, 1, "east"), (7, 2, "north"), (2, 2, "east"),
+    (2, 0, "west"), (5, 1, "north"), (4, 2, "south"), (3, 3, "north"), (7, 2, "north"),
+    (0, 2, "east"), (1, 1, "north"),
+  ].map(((x, y, facing)) => `{"pivot":{"x":` + "{x},\"y\":{y}},\"facing\":\"{facing}\"}")
+  tab = open_blank_tab()
+  store_draft(tab, "express", seats)
+  tab.visit("/?train=express&day=1")
+  expect seated(tab).size == 12 and tab.is_enabled("Depart")
+}
+
+fn store_draft(tab: BrowserTab, service: Str, seats: [Text]) {
+  train = `{"service":"` + service + `","day":1}`
+  draft = `{"train":` + train + `,"seats":[` + seats.join(",") + "]}"
+  tab.store(:local, "dinosaur-commute", `{"drafts":[` + draft + "]}")
+}
+
 test "saved seats that break the rules aren't restored" {
   tab = open_blank_tab()
   middle = `{"pivot":{"x":1,"y":1},"facing":"east"}`
   far_away = `{"pivot":{"x":9223372036854775807,"y":1},"facing":"east"}`
-  seats = "[{middle},{middle},{far_away},{middle}]"
-  tab.store(
-    :local,
-    "dinosaur-commute",
-    `{"drafts":[{"train":{"service":"dawn","day":1},"seats":` + seats + "}]}",
-  )
+  store_draft(tab, "dawn", [middle, middle, far_away, middle])
   tab.visit("/")
   expect seated(tab) == ["Terry", "Hank"]
 }

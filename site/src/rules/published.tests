@@ -1,0 +1,70 @@
+// A link names only a train and a day, and saved seats are matched to commuters by position. So a
+// puzzle that has been published must never change, and these tests pin them as first published.
+//
+// If one fails, a change has broken people's links and saved work. Undo it, and don't copy the new
+// answer here. A different kind of puzzle needs a new service, at the end of the table.
+import codec
+import sha256
+import ./grid { Cell }
+import ./service { Service, Train }
+import ./species { Species }
+import ./timetable { Timetable }
+
+fn list_cells(cells: [Cell]) -> Text { cells.map(it => "{it.x},{it.y}").sorted().join(" ") }
+
+// All that a player is given. The generator's own solution is left out, since it may change.
+fn describe(train: Train) -> Text {
+  plan = Timetable(train).blank()
+  car = plan.car
+  doors = car.doors.map(x => "{x}").join(" ")
+  tickets = plan.passengers.map(it => "{it.species.commuter} {it.ride.boards}-{it.ride.leaves}")
+  "{car.width}x{car.height}, doors [{doors}], ferns [{list_cells(car.ferns)}]: {tickets.join(", ")}"
+}
+
+test "each link to day 1 gives the puzzle that it always has" {
+  expect Service.all.map(service => "{service.name} {describe(Train { service, day: 1 })}") == [
+    "dawn 5x3, doors [2], ferns []: Terry 0-1, Val 0-1, Percy 0-2, Hank 1-2",
+    "early 7x3, doors [1 5], ferns [1,0]: Dot 0-1, Boris 0-2, Val 0-2, Gail 1-3, Terry 1-3, Stella 2-3",
+    "stopping 6x4, doors [1 4], ferns [2,0]: Ken 0-1, Stella 0-2, Pip 0-3, Val 0-3, Rex 1-2, Trish 2-4, Terry 2-4, Brenda 3-4",
+    "rush 7x4, doors [1 5], ferns [1,0]: Terry 0-1, Rex 0-2, Boris 0-3, Gail 0-3, Hank 1-2, Pip 2-5, Ken 2-5, Stella 2-5, Dot 3-4, Val 4-5",
+    "express 8x4, doors [2 5], ferns [0,0 3,0]: Hank 0-1, Rex 0-1, Ken 0-2, Brenda 0-3, Dot 1-2, Percy 2-4, Gail 2-5, Boris 2-5, Pip 2-5, Stella 3-5, Terry 3-5, Trish 4-5",
+  ]
+}
+
+// This stands for a service's first forty puzzles, and a few distant ones.
+fn fingerprint(service: Service) -> Text {
+  days = List.filled_by(40, i => i + 1) + [365, 2.pow(32), 2.pow(53) + 1, Int.max_value()]
+  puzzles = days.map(day => describe(Train { service, day }))
+  codec.hex(sha256.sha256(puzzles.join("\n"))[..8])
+}
+
+test "so do the links to later days" {
+  set_time_limit(120s)
+  (service, published) = each(
+    (Service.dawn, "2e7a44fa91496eda"),
+    (Service.early, "710cfeb697a664ba"),
+    (Service.stopping, "aa25f3d8f40aed4b"),
+    (Service.rush, "ad25bad02268e78e"),
+    (Service.express, "6d59dbc49d30dde2"),
+  )
+  expect fingerprint(service) == published
+}
+
+// A saved seat says where the pivot is, so moving a pivot would move whoever had been seated.
+test "each commuter has the shape and the pivot that it always has" {
+  expect Species.all.map(it => "{it.commuter} {list_cells(it.shape())}") == [
+    "Pip 0,0 1,0",
+    "Val 0,-1 0,0 1,0",
+    "Boris -1,0 0,0 1,0",
+    "Trish 0,0 0,1 1,0 1,1",
+    "Percy -1,-1 0,-1 0,0 1,0",
+    "Terry 0,-1 0,0 0,1 1,0",
+    "Gail -1,0 0,0 1,-1 1,0",
+    "Hank -1,-1 -1,0 0,0 1,-1 1,0",
+    "Rex 0,-1 0,-2 0,0 1,0 2,0",
+    "Stella -1,0 0,-1 0,0 1,-1 1,0 2,0",
+    "Ken -1,0 -2,0 0,-1 0,0 0,1 1,0",
+    "Dot -1,-1 -1,0 0,0 1,0 2,0 2,1",
+    "Brenda -1,-1 -1,0 0,-1 0,0 1,0 2,-1 2,0",
+  ]
+}
