@@ -24,14 +24,88 @@ pub fn Plan.new(car: Car, passengers: [Passenger]) -> Plan {
   Plan { car, passengers: passengers.map(it => it.at(none)) }
 }
 
+// Two plans are of the same puzzle if only their seats differ.
+pub spec fn is_same_puzzle(one: Plan, other: Plan) -> Bool {
+  one.car == other.car
+    and one.passengers.size == other.passengers.size
+    and every who, passenger in one.passengers {
+      passenger.species == other.passengers[who].species
+        and passenger.ride == other.passengers[who].ride
+    }
+}
+
+// The first rule, for a seating that isn't a Plan yet.
+spec fn is_lawful(car: Car, passengers: [Passenger]) -> Bool {
+  every who, one in passengers {
+    is_on_floor(car, one)
+      and every whom, other in passengers { who == whom or not one.clashes_with(other) }
+  }
+}
+
+spec fn has_no_room(plan: Plan, who: Int, asked: Passenger) -> Bool {
+  (asked.seat is some(seat) and not plan.car.contains(seat.pivot))
+    or not is_on_floor(plan.car, asked)
+    or any whom, other in plan.passengers { whom != who and asked.clashes_with(other) }
+}
+
 // Seats each passenger where it asks to be, and leaves it on the platform if that's refused.
 pub fn Plan.as_asked(car: Car, passengers: [Passenger]) -> Plan {
+  claim result.car == car and result.passengers.size == passengers.size
+  claim every who, asked in passengers {
+    result.passengers[who] == asked or result.passengers[who] == asked.at(none)
+  }
+
+  claim if is_lawful(car, passengers) { result.passengers == passengers }
+
+  // One bad seat doesn't cost the others theirs.
+  claim every who, asked in passengers {
+    result.passengers[who] == asked or has_no_room(result, who, asked)
+  }
+
   var plan = Plan(car, passengers)
   for who, passenger in passengers {
+    invariant plan.car == car and plan.passengers.size == passengers.size
+    invariant every later in who..passengers.size {
+      plan.passengers[later] == passengers[later].at(none)
+    }
+
+    invariant every done in 0..who {
+      plan.passengers[done] == passengers[done]
+        or plan.passengers[done] == passengers[done].at(none)
+    }
+
+    invariant every done in 0..who {
+      plan.passengers[done] == passengers[done] or has_no_room(plan, done, passengers[done])
+    }
+
     if passenger.seat is some(seat) and car.contains(seat.pivot) { _ = plan.seat(who, seat) }
   }
 
   plan
+}
+
+// This is all that has to be kept of a plan, since its puzzle can be made again.
+pub fn Plan.seats(self) -> List<Seat?> { @passengers.map(it => it.seat) }
+
+// The same puzzle, with as many of these seats as the first rule allows. A list of the wrong length
+// must be for some other puzzle, and is ignored.
+pub fn Plan.with_seats(self, seats: [Seat?]) -> Plan {
+  claim is_same_puzzle(result, self)
+  claim if seats.size != @passengers.size {
+    result == self
+  } else {
+    every who, passenger in result.passengers {
+      passenger.seat is none or passenger.seat == seats[who]
+    }
+  }
+
+  // No work is lost: any plan of this puzzle comes back whole from its seats.
+  claim every saved: Plan {
+    if is_same_puzzle(saved, self) and saved.seats() == seats { result == saved }
+  }
+
+  if seats.size != @passengers.size { return self }
+  Plan.as_asked(@car, List.filled_by(seats.size, who => @passengers[who].at(seats[who])))
 }
 
 // Adds a passenger to the platform, and returns its number.

@@ -39,3 +39,13 @@ test "nobody sits in a wall or a fern" {
   )
   expect three_compys().refusal(0, seat) == :off_the_floor
 }
+
+test "of two restored seats that clash, the first is kept" {
+  (left, right) = (seat_at(0, 0), seat_at(2, 0))
+  expect three_compys().with_seats([left, right, right]).seats() == [left, right, none]
+}
+
+test "seats for a different number of commuters are ignored" {
+  seats = List.filled(each(0, 2, 4), some(seat_at(0, 0)))
+  expect three_compys().with_seats(seats) == three_compys()
+}

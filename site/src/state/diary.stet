@@ -35,16 +35,12 @@ pub fn note_finish(train: Train) {
 pub fn save(train: Train, plan: Plan) {
   @saved.change(diary => {
     diary.drafts.retain(it => it.train != train)
-    diary.drafts.push(Draft { train, seats: plan.passengers.map(it => it.seat) })
+    diary.drafts.push(Draft { train, seats: plan.seats() })
   })
 }
 
 // What's saved may be from another version of the page, so each seat has to be allowed afresh.
 pub fn restore(train: Train, blank: Plan) -> Plan {
   draft = @saved.value.drafts.first_where(it => it.train == train) else return blank
-  if draft.seats.size != blank.passengers.size { return blank }
-  Plan.as_asked(
-    blank.car,
-    List.filled_by(draft.seats.size, who => blank.passengers[who].at(draft.seats[who])),
-  )
+  blank.with_seats(draft.seats)
 }
