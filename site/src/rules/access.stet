@@ -25,11 +25,35 @@ pub fn Errand.stop(self, ride: Ride) -> Int {
   }
 }
 
-pub fn aisle_along(plan: Plan, stretch: Int) -> Aisle { Aisle(plan.car, plan.taken(stretch)) }
+pub fn aisle_along(plan: Plan, stretch: Int) -> Aisle {
+  claim every walk: List<Cell> {
+    is_walk(result.car, result.taken, walk) == is_open(plan, stretch, walk)
+  }
 
-spec fn reaches_a_door(plan: Plan, passenger: Passenger, stretch: Int) -> Bool {
+  Aisle(plan.car, plan.taken(stretch))
+}
+
+// Whether this is a walk from a door that steps on nobody who's aboard along this stretch.
+spec fn is_open(plan: Plan, stretch: Int, walk: [Cell]) -> Bool {
+  is_walk(plan.car, [], walk) and every cell in walk {
+    every other in plan.passengers { not (other.ride.covers(stretch) and other.cells().has(cell)) }
+  }
+}
+
+pub spec fn reaches_a_door(plan: Plan, passenger: Passenger, stretch: Int) -> Bool {
   any walk: List<Cell> {
-    is_walk(plan.car, plan.taken(stretch), walk) and ends_beside(walk, passenger.cells())
+    is_open(plan, stretch, walk) and ends_beside(walk, passenger.cells())
+  }
+}
+
+spec fn can_get_on_and_off(plan: Plan, passenger: Passenger) -> Bool {
+  reaches_a_door(plan, passenger, passenger.ride.boards)
+    and reaches_a_door(plan, passenger, passenger.ride.leaves - 1)
+}
+
+pub spec fn nobody_is_boxed_in(plan: Plan) -> Bool {
+  every passenger in plan.passengers {
+    passenger.seat is none or can_get_on_and_off(plan, passenger)
   }
 }
 
@@ -84,7 +108,38 @@ pub fn is_solved(plan: Plan) -> Bool {
 
 // Nobody who has a seat so far is boxed in.
 pub fn is_passable(plan: Plan) -> Bool {
+  claim result == nobody_is_boxed_in(plan)
+
   plan.passengers.all(
     it => not is_blocked(plan, it, :boarding) and not is_blocked(plan, it, :leaving)
   )
+}
+
+// A way to a door stays open along a stretch where nobody new has sat down.
+pub proof fn ways_stay_open(before: Plan, after: Plan, passenger: Passenger, stretch: Int) {
+  require after.car == before.car
+  require every other in after.passengers {
+    if other.is_aboard(stretch) { before.passengers.has(other) }
+  }
+
+  claim if reaches_a_door(before, passenger, stretch) { reaches_a_door(after, passenger, stretch) }
+
+  prove every walk: List<Cell> {
+    if is_open(before, stretch, walk) { is_open(after, stretch, walk) }
+  }
+}
+
+// So nobody gets boxed in when passengers stand up, go home or are numbered afresh.
+pub proof fn only_sitting_boxes_in(before: Plan, after: Plan) {
+  require after.car == before.car
+  require every other in after.passengers { other.seat is none or before.passengers.has(other) }
+
+  claim if nobody_is_boxed_in(before) { nobody_is_boxed_in(after) }
+
+  prove every passenger in after.passengers {
+    if can_get_on_and_off(before, passenger) { can_get_on_and_off(after, passenger) }
+  } by {
+    ways_stay_open(before, after, passenger, passenger.ride.boards)
+    ways_stay_open(before, after, passenger, passenger.ride.last_stretch())
+  }
 }

@@ -4,6 +4,7 @@ import ./grid { Cell }
 // The doors are all on the platform's side, and `doors` has the column of each. Nobody can sit on
 // a potted fern, or walk through one.
 pub data Car { width: Int, height: Int, doors: List<Int>, ferns: List<Cell> = [] }
+  where width > 0 and height > 0
 
 pub fn Car.contains(self, cell: Cell) -> Bool { 0 <= cell.x < @width and 0 <= cell.y < @height }
 

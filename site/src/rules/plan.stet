@@ -157,7 +157,7 @@ pub fn Plan.unseat(edit self, who: Int) {
 }
 
 // One passenger's seat has changed, and nothing else has.
-spec fn is_moved(before: Plan, after: Plan, who: Int, seat: Seat?) -> Bool {
+pub spec fn is_moved(before: Plan, after: Plan, who: Int, seat: Seat?) -> Bool {
   after.car == before.car
     and after.passengers.size == before.passengers.size
     and every whom, was in before.passengers {

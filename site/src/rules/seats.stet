@@ -1,9 +1,9 @@
-// Looks for good seats, for the generator and for hints. Nothing here has to be trusted, since the
-// plan decides whether a seat may be taken.
-import ./access
+// Looks for good seats, for the generator and for hints. The search doesn't have to be trusted,
+// since `try_seat` decides whether a seat may be taken.
+import ./access { nobody_is_boxed_in, reaches_a_door }
 import ./grid { Cell, Facing }
 import ./passenger { Ride, Seat }
-import ./plan { Plan }
+import ./plan { Plan, is_moved }
 
 // The seats that are free for this passenger's whole ride. It has to be on the platform.
 pub fn open_seats(plan: Plan, who: Int) -> List<Seat> {
@@ -37,8 +37,22 @@ pub fn snuggest_first(plan: Plan, who: Int, seats: [Seat]) -> List<Seat> {
 
 // Takes the seat if it's free and boxes nobody in. Otherwise the passenger ends up on the platform.
 pub fn try_seat(edit plan: Plan, who: Int, seat: Seat) -> Bool {
-  if plan.seat(who, seat) and is_clear_along(plan, plan.passengers[who].ride) { return true }
+  require 0 <= who < plan.passengers.size
+  claim is_moved(old plan, plan, who, if result { some(seat) } else { none })
+  claim if nobody_is_boxed_in(old plan) { nobody_is_boxed_in(plan) }
+
+  // It refuses no seat that keeps both rules.
+  claim every moved: Plan {
+    if is_moved(old plan, moved, who, seat) and nobody_is_boxed_in(moved) { result }
+  }
+
+  if plan.seat(who, seat) and is_clear_along(plan, plan.passengers[who].ride) {
+    proof its_own_ride_is_enough(old plan, plan, who, seat)
+    return true
+  }
+
   plan.unseat(who)
+  proof access.only_sitting_boxes_in(old plan, plan)
   false
 }
 
@@ -47,9 +61,23 @@ fn free_floor(plan: Plan, ride: Ride) -> Set<Cell> {
   Set.of(plan.car.floor().filter(cell => not taken.has(cell)))
 }
 
+// Everyone who's seated, and has to get on or off along this stretch, can.
+spec fn is_clear(plan: Plan, stretch: Int) -> Bool {
+  every passenger in plan.passengers {
+    if passenger.seat is not none
+        and (stretch == passenger.ride.boards or stretch == passenger.ride.leaves - 1) {
+      reaches_a_door(plan, passenger, stretch)
+    }
+  }
+}
+
 // A newcomer can only be in the way along its own ride, so this is quicker than checking everyone.
 fn is_clear_along(plan: Plan, ride: Ride) -> Bool {
+  claim result == every stretch in ride.boards..ride.leaves { is_clear(plan, stretch) }
+
   for stretch in ride.boards..ride.leaves {
+    invariant every done in ride.boards..stretch { is_clear(plan, done) }
+
     aisle = access.aisle_along(plan, stretch)
     for passenger in plan.passengers {
       needs_door = stretch == passenger.ride.boards or stretch == passenger.ride.last_stretch()
@@ -60,4 +88,24 @@ fn is_clear_along(plan: Plan, ride: Ride) -> Bool {
   }
 
   true
+}
+
+proof fn its_own_ride_is_enough(before: Plan, after: Plan, who: Int, seat: Seat) {
+  require 0 <= who < before.passengers.size and is_moved(before, after, who, seat)
+
+  spec ride = after.passengers[who].ride
+
+  require every stretch in ride.boards..ride.leaves { is_clear(after, stretch) }
+
+  claim if nobody_is_boxed_in(before) { nobody_is_boxed_in(after) }
+
+  prove every passenger in after.passengers {
+    every stretch: Int {
+      if not ride.covers(stretch) and reaches_a_door(before, passenger, stretch) {
+        reaches_a_door(after, passenger, stretch)
+      }
+    }
+  } by {
+    access.ways_stay_open(before, after, passenger, stretch)
+  }
 }
