@@ -96,12 +96,14 @@ fn is_blocked(plan: Plan, passenger: Passenger, errand: Errand) -> Bool {
 }
 
 // Everyone has a seat, and can get on and off. Every Plan keeps the first rule already.
-pub fn is_solved(plan: Plan) -> Bool {
-  claim result == every passenger in plan.passengers {
-    passenger.seat is not none
-      and reaches_a_door(plan, passenger, passenger.ride.boards)
-      and reaches_a_door(plan, passenger, passenger.ride.leaves - 1)
+pub spec fn is_a_solution(plan: Plan) -> Bool {
+  every passenger in plan.passengers {
+    passenger.seat is not none and can_get_on_and_off(plan, passenger)
   }
+}
+
+pub fn is_solved(plan: Plan) -> Bool {
+  claim result == is_a_solution(plan)
 
   plan.passengers.all(it => it.seat is not none) and is_passable(plan)
 }

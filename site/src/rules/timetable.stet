@@ -1,6 +1,6 @@
 // Makes puzzles backward: it packs a car with commuters, and then asks them all to step outside.
 import random { Rng }
-import ./access
+import ./access { is_a_solution, nobody_is_boxed_in }
 import ./car { Car }
 import ./grid { Cell }
 import ./passenger { Passenger, Ride }
@@ -10,8 +10,25 @@ import ./service { Service, Train }
 import ./species { Species }
 
 // The third rule: every timetable comes from a seating that keeps the other two.
-pub type Timetable { pub readonly solution: Plan }
-  claim access.is_solved(@solution)
+pub type Timetable { pub readonly train: Train, pub readonly solution: Plan }
+  claim is_a_solution(@solution)
+  claim suits(@solution, @train.service)
+
+// The car is this service's, nobody rides past the end of its line, and nobody is aboard twice.
+spec fn suits(plan: Plan, service: Service) -> Bool {
+  plan.car.width == service.width
+    and plan.car.height == service.height
+    and plan.car.doors == service.doors
+    and every who, one in plan.passengers {
+      one.ride.leaves < service.stops
+        and every whom, other in plan.passengers { who == whom or one.species != other.species }
+    }
+}
+
+// Each step of the generator keeps this true.
+spec fn is_sound(plan: Plan, service: Service) -> Bool {
+  suits(plan, service) and is_a_solution(plan)
+}
 
 // The puzzle as the player first sees it.
 pub fn Timetable.blank(self) -> Plan {
@@ -27,18 +44,30 @@ const most_turned_away = 25
 const most_swaps = 600
 
 pub fn Timetable.new(train: Train) -> Timetable {
+  claim result.train == train
+
   var rng = random.stream(train.day, Int(train.service))
   car = furnish(train.service, edit rng)
   var plan = Plan(car, [])
   for _ in 0..most_packings {
+    invariant is_sound(plan, train.service)
+
     plan = pack(car, train.service, edit rng)
     if is_fair(plan, train.service) { break }
   }
 
   tighten(edit plan, train.service, edit rng)
-  solution = Plan.as_asked(car, plan.passengers.sorted_by(it => (it.ride.boards, it.ride.leaves)))
-  if not access.is_solved(solution) { panic("the generator boxed somebody in") }
-  Timetable { solution }
+  Timetable { train, solution: in_boarding_order(plan) }
+}
+
+fn in_boarding_order(plan: Plan) -> Plan {
+  claim result.car == plan.car and is_permutation(result.passengers, plan.passengers)
+  claim if nobody_is_boxed_in(plan) { nobody_is_boxed_in(result) }
+
+  sorted =
+    Plan.as_asked(plan.car, plan.passengers.sorted_by(it => (it.ride.boards, it.ride.leaves)))
+  proof access.only_sitting_boxes_in(plan, sorted)
+  sorted
 }
 
 // Ferns stand along the far wall, where they can't block a door.
@@ -67,6 +96,9 @@ fn is_fair(plan: Plan, service: Service) -> Bool {
 }
 
 fn pack(car: Car, service: Service, edit rng: Rng) -> Plan {
+  proved require is_sound(Plan(car, []), service)
+  claim is_sound(result, service)
+
   var plan = Plan(car, []), turned_away = 0
   while plan.passengers.size < service.commuters and turned_away < most_turned_away {
     newcomer = pick_commuter(plan, service, edit rng)
@@ -82,11 +114,15 @@ fn pack(car: Car, service: Service, edit rng: Rng) -> Plan {
 
 // A loose car is too easy, so this swaps commuters for others that take up more of it.
 fn tighten(edit plan: Plan, service: Service, edit rng: Rng) {
+  proved require is_sound(plan, service)
+  claim is_sound(plan, service)
+
   wanted = plan.car.floor().size * service.stretches() * service.crowding / 100
   for _ in 0..most_swaps {
     if plan.passengers.sum(it => it.bulk()) >= wanted { return }
     var rest = copy plan
     dismissed = rest.dismiss(rng.below(rest.passengers.size))
+    proof access.only_sitting_boxes_in(plan, rest)
     newcomer = pick_commuter(rest, service, edit rng)
     if newcomer.bulk() < dismissed.bulk() { continue }
     swapped = squeeze_in(rest, newcomer, edit rng) else continue
@@ -95,6 +131,9 @@ fn tighten(edit plan: Plan, service: Service, edit rng: Rng) {
 }
 
 fn pick_commuter(plan: Plan, service: Service, edit rng: Rng) -> Passenger {
+  claim result.ride.leaves < service.stops
+  claim every other in plan.passengers { other.species != result.species }
+
   Passenger { species: pick_species(plan, edit rng), ride: pick_ride(plan, service, edit rng) }
 }
 
@@ -117,10 +156,23 @@ fn pick_ride(plan: Plan, service: Service, edit rng: Rng) -> Ride {
 }
 
 fn squeeze_in(take plan: Plan, newcomer: Passenger, edit rng: Rng) -> Plan? {
+  claim if result is some(fuller) {
+    fuller.car == old plan.car
+      and fuller.passengers.size == old plan.passengers.size + 1
+      and fuller.passengers[old plan.passengers.size].seat is some(seat)
+      and fuller.passengers == old plan.passengers + [newcomer.at(seat)]
+  }
+
+  claim if result is some(fuller) and nobody_is_boxed_in(old plan) { nobody_is_boxed_in(fuller) }
+
   who = plan.admit(newcomer)
+  proof access.only_sitting_boxes_in(old plan, plan)
+  spec admitted = plan
   var open = seats.open_seats(plan, who)
   rng.shuffle(edit open)
   for seat in seats.snuggest_first(plan, who, open) {
+    invariant plan == admitted
+
     if seats.try_seat(edit plan, who, seat) { return plan }
   }
 

@@ -42,6 +42,8 @@ fn check(train: Train) {
   expect plan.passengers.all(it => it.seat is not none and it.ride.leaves < train.service.stops)
   expect Set.of(plan.passengers.map(it => it.species)).size == train.service.commuters
   expect is_fair(plan, train.service)
+  floor = train.service.width * train.service.height - train.service.ferns
+  expect plan.car.floor().size == floor and plan.passengers.sum(it => it.cells().size) > floor
   expect is_solved_on_paper(plan, train.service.stretches())
 }
 
@@ -56,10 +58,15 @@ test "so is the last day that there could be" {
   check(Train { service: :express, day: Int.max_value() })
 }
 
+test "so is any day that a link may name" (train: Train) {
+  set_time_limit(120s)
+  check(train)
+}
+
 test "a train is the same each time, and different the next day" {
   today = Timetable(Train { service: :early, day: 4 })
   expect today == Timetable(Train { service: :early, day: 4 })
-  expect today != Timetable(Train { service: :early, day: 5 })
+  expect today.blank() != Timetable(Train { service: :early, day: 5 }).blank()
 }
 
 test "the rules agree with the paper when one passenger is moved" {
