@@ -6,7 +6,7 @@
 import ./aisle { Aisle, ends_beside, is_walk }
 import ./grid { Cell }
 import ./passenger { Passenger, Ride }
-import ./plan { Plan }
+import ./plan { Plan, is_same_puzzle }
 
 pub type Errand = boarding | leaving
 
@@ -143,5 +143,30 @@ pub proof fn only_sitting_boxes_in(before: Plan, after: Plan) {
   } by {
     ways_stay_open(before, after, passenger, passenger.ride.boards)
     ways_stay_open(before, after, passenger, passenger.ride.last_stretch())
+  }
+}
+
+// A plan is solved if it has everyone on the same cells as a solution does.
+pub proof fn only_cells_matter(solution: Plan, plan: Plan) {
+  spec is_alike = is_same_puzzle(solution, plan) and every who, passenger in plan.passengers {
+    passenger.seat is not none and passenger.has_cells_of(solution.passengers[who])
+  }
+
+  claim if is_alike and is_a_solution(solution) { is_a_solution(plan) }
+
+  if is_alike {
+    prove every stretch: Int {
+      every walk: List<Cell> {
+        if is_open(solution, stretch, walk) { is_open(plan, stretch, walk) }
+      }
+    }
+
+    prove every who, passenger in plan.passengers {
+      every stretch: Int {
+        if reaches_a_door(solution, solution.passengers[who], stretch) {
+          reaches_a_door(plan, passenger, stretch)
+        }
+      }
+    }
   }
 }

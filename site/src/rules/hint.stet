@@ -1,7 +1,7 @@
 // Hints. A puzzle has many solutions, so a hint heads for one that keeps the player's work if it
 // can.
-import ./access
-import ./plan { Plan }
+import ./access { is_a_solution, nobody_is_boxed_in }
+import ./plan { Plan, is_same_puzzle }
 import ./seats
 
 // `plan` has `who` in its new seat. `goal` is the solution that this is a step toward, which the
@@ -12,29 +12,83 @@ pub data Hint { who: Size, plan: Plan, goal: Plan, was_seated: Bool, sent_back: 
 const tries_as_it_is = 600
 const tries_without_one = 100
 
+pub spec fn solves(goal: Plan, plan: Plan) -> Bool {
+  is_same_puzzle(goal, plan) and is_a_solution(goal)
+}
+
+// The hint has done to this plan all that it says, and nothing else.
+pub spec fn is_truthful(hint: Hint, before: Plan) -> Bool {
+  is_same_puzzle(hint.plan, before)
+    and hint.who < before.passengers.size
+    and hint.was_seated == (before.passengers[hint.who].seat is not none)
+    and (every whom in hint.sent_back { whom != hint.who and whom < before.passengers.size })
+    and every whom, was in before.passengers {
+      now = hint.plan.passengers[whom]
+      if whom == hint.who {
+        now.seat is not none and now.seat != was.seat
+      } else if hint.sent_back.has(whom) {
+        now.seat is none and hint.plan.passengers[hint.who].clashes_with(was)
+      } else {
+        now == was
+      }
+    }
+}
+
 // `known` is any solution to the same puzzle. There's no hint for a plan that's solved.
 pub fn next(plan: Plan, known: Plan) -> Hint? {
+  claim if solves(known, plan) { (result is none) == is_a_solution(plan) }
+  claim if solves(known, plan) and result is some(hint) { is_truthful(hint, plan) }
+
+  // A hint never leads the player to a seat that no solution has.
+  claim if solves(known, plan) and result is some(hint) {
+    solves(hint.goal, plan) and hint.plan.passengers[hint.who] == hint.goal.passengers[hint.who]
+  }
+
+  // When the conductor shows a newcomer to a seat, there's no mention of anyone being sent back.
+  claim if solves(known, plan) and result is some(hint) {
+    hint.was_seated or hint.sent_back.is_empty()
+  }
+
   if access.is_solved(plan) { return none }
   goal = choose_goal(plan, known)
-  who = if misplaced(plan, goal).first() is some(first) {
-    first
-  } else {
-    try bulkiest_waiting(plan)
+  if misplaced(plan, goal).first() is some(who) { return step_toward(plan, goal, who) }
+  prove every who in 0..plan.passengers.size { not is_misplaced(plan, goal, who) }
+
+  // Somebody must be waiting, or else the plan would be solved.
+  proof access.only_cells_matter(goal, plan)
+  step_toward(plan, goal, try bulkiest_waiting(plan))
+}
+
+// Gives one passenger the seat that it has in the goal, and sends back whoever is in its way.
+fn step_toward(plan: Plan, goal: Plan, who: Size) -> Hint {
+  require who < plan.passengers.size and who < goal.passengers.size
+  claim result.who == who and result.goal == goal
+  claim if solves(goal, plan) { result.plan.passengers[who] == goal.passengers[who] }
+  claim if solves(goal, plan) and plan.passengers[who] != goal.passengers[who] {
+    is_truthful(result, plan)
   }
 
-  seat = goal.passengers[who].seat else panic("a solution seats everyone")
+  claim if solves(goal, plan) and result.sent_back.first() is some(whom) {
+    is_misplaced(plan, goal, whom)
+  }
+
+  settled = goal.passengers[who]
   var changed = copy plan, sent_back = List<Size>()
-  while changed.refusal(who, seat) is some(:taken_by(whom)) {
-    changed.unseat(whom)
-    sent_back.push(whom)
+  for whom, other in plan.passengers {
+    if whom != who and settled.clashes_with(other) {
+      changed.unseat(whom)
+      sent_back.push(whom)
+    }
   }
 
-  if not changed.seat(who, seat) { panic("a solution's seats are on the floor") }
+  if settled.seat is some(seat) { _ = changed.seat(who, seat) }
   Hint { who, plan: changed, goal, was_seated: plan.passengers[who].seat is not none, sent_back }
 }
 
 // It would rather move nobody, and then just one passenger, before it falls back on what it knows.
 fn choose_goal(plan: Plan, known: Plan) -> Plan {
+  claim if solves(known, plan) { solves(result, plan) }
+
   suspects = misplaced(plan, known)
   if suspects.is_empty() { return known }
   if completed(plan, tries_as_it_is) is some(solution) { return solution }
@@ -47,12 +101,13 @@ fn choose_goal(plan: Plan, known: Plan) -> Plan {
   known
 }
 
-// A shape with some symmetry can cover the same cells from two seats, and either will do.
 fn misplaced(plan: Plan, goal: Plan) -> List<Size> {
-  everyone(plan).filter(who => {
-    wanted = goal.passengers[who].cells()
-    not plan.passengers[who].cells().all(cell => wanted.has(cell))
-  })
+  everyone(plan).filter(who => is_misplaced(plan, goal, who))
+}
+
+fn is_misplaced(plan: Plan, goal: Plan, who: Size) -> Bool {
+  passenger = plan.passengers[who]
+  passenger.seat is not none and not passenger.has_cells_of(goal.passengers[who])
 }
 
 fn everyone(plan: Plan) -> List<Size> { List.filled_by(plan.passengers.size, who => who) }
@@ -66,15 +121,22 @@ fn bulkiest_waiting(plan: Plan) -> Size? {
 }
 
 fn completed(take plan: Plan, limit: Int) -> Plan? {
+  claim if result is some(solution) { solves(solution, old plan) }
+
   var tries = limit
   if access.is_passable(plan) and fill(edit plan, edit tries) { plan } else { none }
 }
 
 // Backtracks, always seating next whoever has the fewest choices.
 fn fill(edit plan: Plan, edit tries: Int) -> Bool {
+  proved require nobody_is_boxed_in(plan)
+  claim if result { solves(plan, old plan) } else { plan == old plan }
+
   choices = waiting(plan).map(who => (who, seats.open_seats(plan, who)))
   (who, open) = choices.min_by(it => it.1.size) else return true
   for seat in seats.snuggest_first(plan, who, open) {
+    invariant plan == old plan
+
     if tries == 0 { break }
     tries -= 1
     if seats.try_seat(edit plan, who, seat) and fill(edit plan, edit tries) { return true }

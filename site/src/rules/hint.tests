@@ -5,10 +5,9 @@ import ./timetable { Timetable }
 
 const first = Train { service: :dawn, day: 1 }
 
-test "hints finish any puzzle, whatever mess the player has made" {
-  set_time_limit(120s)
-  timetable = Timetable(Train { service: each(Service.all), day: 2 })
-  var rng = random.new(each(0..4)), plan = timetable.blank()
+fn finish_by_hints(train: Train, mess: Int) {
+  timetable = Timetable(train)
+  var rng = random.new(mess), plan = timetable.blank()
   for who in everyone(plan) {
     if rng.choice(seats.open_seats(plan, who)) is some(seat) { expect plan.seat(who, seat) }
   }
@@ -21,6 +20,16 @@ test "hints finish any puzzle, whatever mess the player has made" {
   }
 
   expect access.is_solved(plan)
+}
+
+test "hints finish any puzzle, whatever mess the player has made" {
+  set_time_limit(120s)
+  finish_by_hints(Train { service: each(Service.all), day: 2 }, each(0..4))
+}
+
+test "they do so on any day" (train: Train, mess: Int) {
+  set_time_limit(120s)
+  finish_by_hints(train, mess)
 }
 
 test "a hint keeps work that leads to a different solution" {
@@ -38,6 +47,15 @@ test "a hint moves someone who's sitting on the only doormat" {
   expect plan.seat(3, seat_at(2, 2))
   hint = next(plan, timetable.solution) else panic("there's a hint")
   expect hint.who == 3 and hint.was_seated and access.is_passable(hint.plan)
+}
+
+test "a passenger that covers the right cells is left alone, whichever way it faces" {
+  timetable = Timetable(Train { service: :early, day: 1 })
+  boris = 1
+  seat = timetable.solution.passengers[boris].seat else panic("a solution seats everyone")
+  var plan = timetable.blank()
+  expect plan.seat(boris, seat.turned().turned())
+  expect misplaced(plan, timetable.solution).is_empty()
 }
 
 test "there's no hint for a solved puzzle" {

@@ -42,6 +42,12 @@ pub fn Passenger.cells(self) -> List<Cell> {
   seat.cells(@species)
 }
 
+// A shape with some symmetry can cover the same cells from two seats.
+pub fn Passenger.has_cells_of(self, other: Passenger) -> Bool {
+  (ours, theirs) = (@cells(), other.cells())
+  ours.all(cell => theirs.has(cell)) and theirs.all(cell => ours.has(cell))
+}
+
 // How much of the car it uses up: its cells, times the stretches that it rides.
 pub fn Passenger.bulk(self) -> Int { @species.shape().size * (@ride.leaves - @ride.boards) }
 
