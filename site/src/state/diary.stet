@@ -2,8 +2,8 @@
 import json { Json }
 import storage
 import ../rules/passenger { Seat }
-import ../rules/plan { Plan }
 import ../rules/service { Service, Train }
+import ./attempt { Attempt }
 
 // Only the seats are kept, since a train's timetable can be made again.
 data Draft { train: Train, seats: List<Seat?> }
@@ -32,15 +32,14 @@ pub fn note_finish(train: Train) {
   @saved.change(diary => if not diary.finished.has(train) { diary.finished.push(train) })
 }
 
-pub fn save(train: Train, plan: Plan) {
+pub fn save(attempt: Attempt) {
   @saved.change(diary => {
-    diary.drafts.retain(it => it.train != train)
-    diary.drafts.push(Draft { train, seats: plan.seats() })
+    diary.drafts.retain(it => it.train != attempt.train)
+    diary.drafts.push(Draft { train: attempt.train, seats: attempt.plan.seats() })
   })
 }
 
 // What's saved may be from another version of the page, so each seat has to be allowed afresh.
-pub fn restore(train: Train, blank: Plan) -> Plan {
-  draft = @saved.value.drafts.first_where(it => it.train == train) else return blank
-  blank.with_seats(draft.seats)
+pub fn restore(train: Train) -> Attempt {
+  Attempt(train, @saved.value.drafts.first_where(it => it.train == train)?.seats else [])
 }

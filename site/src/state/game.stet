@@ -1,5 +1,4 @@
 // The puzzle that's on the screen, and the player's work on it.
-import extra/undo { History }
 import ../rules/access { Blockage }
 import ../rules/grid { Cell, Facing }
 import ../rules/handling
@@ -7,8 +6,8 @@ import ../rules/hint { Hint }
 import ../rules/passenger { Seat }
 import ../rules/plan { Plan, Refusal }
 import ../rules/service { Train }
-import ../rules/timetable { Timetable }
 import ./address
+import ./attempt { Attempt }
 import ./diary
 
 // A chosen passenger rests wherever the plan has it, unless it's held over a seat that it hasn't
@@ -17,16 +16,14 @@ pub type Hold = resting | over(Seat) | outside
 
 pub data Hand { who: Size, facing: Facing, hold: Hold = :resting }
 
-pub var train = address.train else diary.last_train
-var timetable = Timetable(@train)
-pub var plan = diary.restore(@train, @timetable.blank())
+var attempt = diary.restore(address.train else diary.last_train)
 pub var hand: Hand? = none
-var history = History<Plan>.new()
 
-var last_hint: Hint? = none
+pub live train = @attempt.train
+pub live plan = @attempt.plan
 
 // A hint is news until the player changes the plan or chooses someone else.
-pub live fresh_hint: Hint? = if @last_hint is some(given)
+pub live fresh_hint: Hint? = if @attempt.last_hint is some(given)
     and given.plan == @preview
     and is_held(given.who) {
   given
@@ -55,8 +52,8 @@ pub live refusal: Refusal? = if @hand is some(hand) and hand.hold is :over(seat)
 }
 
 // A passenger that's held over a seat counts as a step to undo.
-pub live can_undo = @history.can_undo() or @refusal is not none
-pub live can_redo = @history.can_redo()
+pub live can_undo = @attempt.history.can_undo() or @refusal is not none
+pub live can_redo = @attempt.history.can_redo()
 pub live has_anyone_sat = @plan.passengers.any(it => it.seat is not none)
 
 pub live blockages = access.blockages(@preview)
@@ -74,11 +71,7 @@ fn previewed(take plan: Plan, hand: Hand?) -> Plan {
 }
 
 pub fn open(wanted: Train) {
-  @train = wanted
-  @timetable = Timetable(wanted)
-  @plan = diary.restore(wanted, @timetable.blank())
-  (@hand, @last_hint, @stretch) = (none, none, 0)
-  @history.clear()
+  (@attempt, @hand, @stretch) = (diary.restore(wanted), none, 0)
 }
 
 pub fn is_held(who: Int) -> Bool { @hand?.who == who }
@@ -103,9 +96,7 @@ pub fn put_down() { @hand = none }
 pub fn move_to(seat: Seat) {
   who = @hand?.who else return
   inside = handling.kept_inside(@plan.car, @plan.passengers[who].species, seat)
-  var changed = copy @plan
-  has_sat = changed.seat(who, inside)
-  adopt(changed)
+  has_sat = change((edit it) => it.seat(who, inside))
   @hand = Hand { who, facing: seat.facing, hold: if has_sat { :resting } else { :over(inside) } }
 }
 
@@ -145,38 +136,34 @@ pub fn turn(about: Cell? = none) {
 
 pub fn send_back() {
   who = @hand?.who else return
-  var changed = copy @plan
-  changed.unseat(who)
-  adopt(changed)
+  change((edit it) => it.unseat(who))
   put_down()
 }
 
 pub fn clear() {
-  adopt(@timetable.blank())
+  change((edit it) => it.clear())
   put_down()
 }
 
 pub fn take_hint() {
   put_down()
-  given = hint.next(@plan, @last_hint?.goal else @timetable.solution) else return
-  adopt(given.plan)
-  pick(given.who)
-  @last_hint = given
-}
-
-// Every change that the player makes to the plan comes through here.
-fn adopt(take changed: Plan) {
-  if changed == @plan { return }
-  @history.record(replace(edit @plan, changed))
-  diary.save(@train, @plan)
+  pick(change((edit it) => it.take_hint()) else return)
 }
 
 pub fn undo() {
-  if @refusal is none and @history.undo(edit @plan) { diary.save(@train, @plan) }
+  if @refusal is none { change((edit it) => it.undo()) }
   put_down()
 }
 
 pub fn redo() {
-  if @history.redo(edit @plan) { diary.save(@train, @plan) }
+  change((edit it) => it.redo())
   put_down()
+}
+
+// Every change that the player makes to the plan comes through here, so that it's saved.
+fn change<T>(make_change: fn(edit Attempt) -> T) -> T {
+  before = @plan.seats()
+  outcome = make_change(edit @attempt)
+  if @plan.seats() != before { diary.save(@attempt) }
+  outcome
 }

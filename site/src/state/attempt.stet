@@ -1,0 +1,92 @@
+// The player's attempt at one train. The page keeps all of this in a single var, so its claims hold
+// after any action, including one that's added later.
+import extra/undo { History }
+import ../rules/access { is_a_solution }
+import ../rules/hint { Hint, is_truthful, solves }
+import ../rules/passenger { Seat }
+import ../rules/plan { Plan, is_moved, is_same_puzzle }
+import ../rules/service { Train }
+import ../rules/timetable { Timetable }
+
+// The history has only seats, so Undo can't bring back another puzzle.
+pub type Attempt {
+  pub readonly train: Train,
+  timetable: Timetable,
+  pub readonly plan: Plan,
+  pub readonly last_hint: Hint? = none,
+  pub readonly history: History<List<Seat?>> = History.new(),
+}
+  // The plan has the car and the commuters of the train on show.
+  claim @timetable == Timetable(@train) and is_same_puzzle(@plan, @timetable.solution)
+  claim if @last_hint is some(given) { solves(given.goal, @plan) }
+  claim every method { @train == old @train }
+
+pub fn Attempt.new(train: Train, saved: [Seat?]) -> Attempt {
+  claim result.train == train
+  claim every earlier: Plan {
+    if is_same_puzzle(earlier, result.plan) and earlier.seats() == saved { result.plan == earlier }
+  }
+
+  timetable = Timetable(train)
+  Attempt { train, timetable, plan: timetable.blank().with_seats(saved) }
+}
+
+// Returns false, and changes nothing, if the seat is refused.
+pub fn Attempt.seat(edit self, who: Size, seat: Seat) -> Bool {
+  require who < @plan.passengers.size
+  claim result == ((old @plan).refusal(who, seat) is none)
+  claim if result { is_moved(old @plan, @plan, who, seat) } else { @plan == old @plan }
+
+  var changed = copy @plan
+  has_sat = changed.seat(who, seat)
+  @adopt(changed)
+  has_sat
+}
+
+pub fn Attempt.unseat(edit self, who: Size) {
+  require who < @plan.passengers.size
+  claim is_moved(old @plan, @plan, who, none)
+
+  var changed = copy @plan
+  changed.unseat(who)
+  @adopt(changed)
+}
+
+pub fn Attempt.clear(edit self) { @adopt(@timetable.blank()) }
+
+// Returns whoever has been shown to a seat.
+pub fn Attempt.take_hint(edit self) -> Size? {
+  claim (result is none) == is_a_solution(old @plan)
+  claim if result is some(who) {
+    @last_hint is some(given)
+      and given.who == who
+      and given.plan == @plan
+      and is_truthful(given, old @plan)
+  } else {
+    @plan == old @plan
+  }
+
+  given = try hint.next(@plan, @last_hint?.goal else @timetable.solution)
+  @adopt(given.plan)
+  @last_hint = given
+  given.who
+}
+
+// Each new step comes through here.
+fn Attempt.adopt(edit self, take changed: Plan) {
+  proved require is_same_puzzle(changed, @plan)
+
+  if changed == @plan { return }
+  @history.record(@plan.seats())
+  @plan = changed
+}
+
+pub fn Attempt.undo(edit self) {
+  var seats = @plan.seats()
+  if @history.undo(edit seats) { @plan = @timetable.blank().with_seats(seats) }
+}
+
+pub fn Attempt.redo(edit self) {
+  var seats = @plan.seats()
+  if @history.redo(edit seats) { @plan = @timetable.blank().with_seats(seats) }
+}

@@ -1,0 +1,42 @@
+import ../rules/grid { Facing }
+import ../rules/samples { seat_at }
+
+const first = Train { service: :dawn, day: 1 }
+
+// The first train has four commuters. Some of these seats are off its floor, which is 5 by 3.
+type Who = Size where it < 4
+type Column = Int where 0 <= it <= 5
+type Row = Int where 0 <= it <= 3
+type Step = seat(Who, Column, Row, Facing) | unseat(Who) | clear | hint | undo | redo
+
+fn perform(edit attempt: Attempt, step: Step) {
+  match step {
+    :seat(who, x, y, facing) => _ = attempt.seat(who, seat_at(x, y, facing: facing))
+    :unseat(who) => attempt.unseat(who)
+    :clear => attempt.clear()
+    :hint => _ = attempt.take_hint()
+    :undo => attempt.undo()
+    :redo => attempt.redo()
+  }
+}
+
+test "Undo and Redo move along a plain list of the plans so far" (steps: List<Step>) {
+  var attempt = Attempt(first, [])
+  var plans: List<Plan> = [attempt.plan], at = 0
+  for step in steps {
+    perform(edit attempt, step)
+    if step == :undo {
+      at = max(at - 1, 0)
+    } else if step == :redo {
+      at = min(at + 1, plans.size - 1)
+    } else if attempt.plan != plans[at] {
+      at += 1
+      plans.truncate(at)
+      plans.push(attempt.plan)
+    }
+
+    expect attempt.plan == plans[at]
+    expect attempt.history.can_undo() == (at > 0)
+    expect attempt.history.can_redo() == (at < plans.size - 1)
+  }
+}
