@@ -4,7 +4,6 @@ import ./state/address
 import ./state/commands
 import ./state/diary
 import ./state/game
-import ./state/playback
 import ./state/pointer
 import ./views/desk { Desk }
 import ./views/journey { JourneyDesk, JourneyScene }
@@ -18,7 +17,6 @@ task follow_the_address {
   wanted = address.train else return router.replace(address.of(game.train))
   if wanted != game.train {
     pointer.cancel()
-    playback.stop()
     game.open(wanted)
   }
 
@@ -29,7 +27,7 @@ view Page() {
   <div class="page" on.keydown={commands.press(event)}>
     <Masthead/>
     <main key={game.train}>
-      if playback.film is some(film) {
+      if game.film is some(film) {
         <div class="stage"><JourneyScene film={film}/></div>
         <JourneyDesk film={film}/>
       } else {

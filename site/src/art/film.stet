@@ -1,6 +1,6 @@
 // The finished journey, as a function of time, so that it can be paused and wound to any moment.
 // Times are in seconds.
-import ../rules/access { Errand }
+import ../rules/access { Errand, is_a_solution }
 import ../rules/plan { Plan }
 import ./head { Mood }
 import ./layout
@@ -21,11 +21,12 @@ pub data Halt { arrives: F64, boarding: F64, departs: F64 }
 
 // Only a plan that keeps every rule can be played.
 pub type Film { pub readonly plan: Plan, pub readonly halts: List<Halt>, walks: List<(Walk, Walk)> }
-  claim access.is_solved(@plan)
+  claim is_a_solution(@plan)
 
 pub fn Film.of(plan: Plan, stops: Int) -> Film? {
-  claim (result is not none) == access.is_solved(plan)
-  claim if result is some(film) { film.plan == plan }
+  require stops > 0
+  claim (result is not none) == is_a_solution(plan)
+  claim if result is some(film) { film.plan == plan and film.halts.size == stops }
 
   if not access.is_solved(plan) { return none }
   walks = List.filled_by(

@@ -1,6 +1,7 @@
 // The player's attempt at one train. The page keeps all of this in a single var, so its claims hold
 // after any action, including one that's added later.
 import extra/undo { History }
+import ../art/film { Film }
 import ../rules/access { is_a_solution }
 import ../rules/hint { Hint, is_truthful, solves }
 import ../rules/passenger { Seat }
@@ -8,18 +9,28 @@ import ../rules/plan { Plan, is_moved, is_same_puzzle }
 import ../rules/service { Train }
 import ../rules/timetable { Timetable }
 
-// The history has only seats, so Undo can't bring back another puzzle.
+// The history has only seats, so Undo can't bring back another puzzle. There's no film while the
+// player is planning.
 pub type Attempt {
   pub readonly train: Train,
   timetable: Timetable,
   pub readonly plan: Plan,
   pub readonly last_hint: Hint? = none,
   pub readonly history: History<List<Seat?>> = History.new(),
+  pub readonly film: Film? = none,
 }
   // The plan has the car and the commuters of the train on show.
   claim @timetable == Timetable(@train) and is_same_puzzle(@plan, @timetable.solution)
   claim if @last_hint is some(given) { solves(given.goal, @plan) }
   claim every method { @train == old @train }
+  // The journey is of this plan, along this train's whole line.
+  claim if @film is some(film) {
+    film.plan == @plan and film.halts.size == @train.service.stops
+  }
+  // No seat changes once the train has left.
+  claim every method {
+    if old @film is not none { @plan == old @plan }
+  }
 
 pub fn Attempt.new(train: Train, saved: [Seat?]) -> Attempt {
   claim result.train == train
@@ -31,21 +42,21 @@ pub fn Attempt.new(train: Train, saved: [Seat?]) -> Attempt {
   Attempt { train, timetable, plan: timetable.blank().with_seats(saved) }
 }
 
-// Returns false, and changes nothing, if the seat is refused.
+// Returns false, and changes nothing, if the seat is refused or the train has left.
 pub fn Attempt.seat(edit self, who: Size, seat: Seat) -> Bool {
   require who < @plan.passengers.size
-  claim result == ((old @plan).refusal(who, seat) is none)
+  claim result == (old @film is none and (old @plan).refusal(who, seat) is none)
   claim if result { is_moved(old @plan, @plan, who, seat) } else { @plan == old @plan }
 
   var changed = copy @plan
-  has_sat = changed.seat(who, seat)
+  has_sat = @film is none and changed.seat(who, seat)
   @adopt(changed)
   has_sat
 }
 
 pub fn Attempt.unseat(edit self, who: Size) {
   require who < @plan.passengers.size
-  claim is_moved(old @plan, @plan, who, none)
+  claim if @film is none { is_moved(old @plan, @plan, who, none) }
 
   var changed = copy @plan
   changed.unseat(who)
@@ -76,17 +87,28 @@ pub fn Attempt.take_hint(edit self) -> Size? {
 fn Attempt.adopt(edit self, take changed: Plan) {
   proved require is_same_puzzle(changed, @plan)
 
-  if changed == @plan { return }
+  if @film is not none or changed == @plan { return }
   @history.record(@plan.seats())
   @plan = changed
 }
 
 pub fn Attempt.undo(edit self) {
   var seats = @plan.seats()
-  if @history.undo(edit seats) { @plan = @timetable.blank().with_seats(seats) }
+  if @film is none and @history.undo(edit seats) { @plan = @timetable.blank().with_seats(seats) }
 }
 
 pub fn Attempt.redo(edit self) {
   var seats = @plan.seats()
-  if @history.redo(edit seats) { @plan = @timetable.blank().with_seats(seats) }
+  if @film is none and @history.redo(edit seats) { @plan = @timetable.blank().with_seats(seats) }
 }
+
+// Returns false if the plan isn't solved.
+pub fn Attempt.depart(edit self) -> Bool {
+  claim result == is_a_solution(@plan) and result == (@film is not none)
+  claim @plan == old @plan
+
+  @film = Film.of(@plan, @train.service.stops)
+  @film is not none
+}
+
+pub fn Attempt.return_to_planning(edit self) { @film = none }

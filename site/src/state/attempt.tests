@@ -40,3 +40,20 @@ test "Undo and Redo move along a plain list of the plans so far" (steps: List<St
     expect attempt.history.can_redo() == (at < plans.size - 1)
   }
 }
+
+test "nothing changes during the journey, and then the work can go on" (steps: List<Step>) {
+  var attempt = Attempt(first, Timetable(first).solution.seats())
+
+  // This leaves a step to undo and a step to redo.
+  for step in [Step.unseat(0), :hint, :clear, :undo] { perform(edit attempt, step) }
+  solved = copy attempt.plan
+  expect attempt.depart()
+  for step in steps {
+    perform(edit attempt, step)
+    expect attempt.plan == solved and attempt.film?.plan == solved
+  }
+
+  attempt.return_to_planning()
+  attempt.undo()
+  expect attempt.plan.seats().map(it => it is none) == [true, false, false, false]
+}

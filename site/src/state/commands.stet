@@ -46,7 +46,7 @@ var listener = shortcuts.Listener()
 fn applies(action: Action) -> Bool {
   match action {
     :earlier | :later => true
-    _ if playback.film is not none => false
+    _ if game.film is not none => false
     :left | :right | :up | :down | :turn | :send_back | :put_down => game.hand is not none
     :depart => game.is_solved
     :hint => not game.is_solved

@@ -21,6 +21,7 @@ pub var hand: Hand? = none
 
 pub live train = @attempt.train
 pub live plan = @attempt.plan
+pub live film = @attempt.film
 
 // A hint is news until the player changes the plan or chooses someone else.
 pub live fresh_hint: Hint? = if @attempt.last_hint is some(given)
@@ -158,6 +159,19 @@ pub fn undo() {
 pub fn redo() {
   change((edit it) => it.redo())
   put_down()
+}
+
+// Returns false if the plan isn't solved.
+pub fn depart() -> Bool {
+  put_down()
+  if not @attempt.depart() { return false }
+  diary.note_finish(@train)
+  true
+}
+
+pub fn return_to_planning() {
+  @attempt.return_to_planning()
+  scrub_to(0)
 }
 
 // Every change that the player makes to the plan comes through here, so that it's saved.

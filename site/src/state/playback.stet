@@ -1,19 +1,13 @@
-// Plays the finished journey. There's no film while the player is planning.
-import ../art/film { Film }
-import ./diary
+// Plays the finished journey.
 import ./game
 
-pub var film: Film? = none
 pub var time = 0.0
 pub var is_paused = false
 
-pub live is_over = @film is some(film) and @time >= film.length()
+pub live is_over = game.film is some(film) and @time >= film.length()
 
 pub fn depart() {
-  game.put_down()
-  @film = Film.of(game.plan, game.train.service.stops) else return
-  diary.note_finish(game.train)
-  replay()
+  if game.depart() { replay() }
 }
 
 pub fn replay() {
@@ -23,27 +17,22 @@ pub fn replay() {
 
 pub fn toggle_pause() { @is_paused = not @is_paused }
 
-pub fn skip() { wind_to(@film?.length() else return) }
-
-pub fn stop() {
-  @film = none
-  game.scrub_to(0)
-}
+pub fn skip() { wind_to(game.film?.length() else return) }
 
 // Shows a stretch of the line. In the film, that's from the moment that the doors have shut.
 pub fn scrub_to(stretch: Int) {
   game.scrub_to(stretch)
-  if @film is some(film) { wind_to(film.halts[game.stretch].departs) }
+  if game.film is some(film) { wind_to(film.halts[game.stretch].departs) }
 }
 
 fn wind_to(moment: F64) {
-  playing = @film else return
+  playing = game.film else return
   @time = min(moment, playing.length())
   game.scrub_to(playing.stop_at(@time))
 }
 
 task play {
-  run while @film is not none and not @is_paused and not @is_over
+  run while game.film is not none and not @is_paused and not @is_over
 
   var last_frame = await Window.next_frame()
   loop {

@@ -66,7 +66,7 @@ pub view JourneyDesk(film: Film) {
       </p>
     </div>
     <div class="tools">
-      <button class="ghost" on.click={playback.stop()}>
+      <button class="ghost" on.click={game.return_to_planning()}>
         <Icon name={icons.pencil}/><span>"Back to the plan"</span>
       </button>
       <button

@@ -71,3 +71,19 @@ test "the keys can't change the plan during the journey, and it's all there afte
   tab.click("Back to the plan")
   expect tab.count(css(".ride.seated")) == 4 and tab.is_enabled("Depart")
 }
+
+test "going back to another train ends the journey, and each keeps its own seats" {
+  tab = open_tab("/?train=early&day=1")
+  tab.press("h")
+  tab.click(css(".departures a", showing: "Dawn Shuttle"))
+  tab.set_frame_rate(5)
+  press_keys(tab, "h h h h d")
+  wait(2s)
+  expect tab.count(css(".actor")) == 4
+  tab.back()
+  wait(2s)
+  expect tab.count(css(".actor")) == 0 and tab.count(css(".ticket")) == 6
+  expect tab.count(css(".ride.seated")) == 1
+  tab.forward()
+  expect tab.count(css(".actor")) == 0 and tab.is_enabled("Depart")
+}

@@ -46,8 +46,8 @@ view Line() {
     </ol>
     <div
       class="engine"
-      class.running={playback.film is not none}
-      style.--at={playback.film?.progress(playback.time) else (F64(game.stretch) + 0.5)}
+      class.running={game.film is not none}
+      style.--at={game.film?.progress(playback.time) else (F64(game.stretch) + 0.5)}
     >
       <Icon name={icons.move_horizontal}/>
     </div>
@@ -104,7 +104,7 @@ view RideBar(who: Size, passenger: Passenger) {
     class.blocked={game.blockages.any(it => it.who == who)}
     style.--boards={passenger.ride.boards}
     style.--leaves={passenger.ride.leaves}
-    disabled={playback.film is not none}
+    disabled={game.film is not none}
     aria-pressed={game.is_held(who)}
     aria-label="{words.introduce(passenger)} {words.whereabouts(passenger)}"
     on.click={if game.is_held(who) { game.put_down() } else { game.pick(who) }}
