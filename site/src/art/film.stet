@@ -13,6 +13,10 @@ const between_walkers = 0.7
 const ride_time = 5.5
 const yawn_time = 1.6
 
+// No train comes near these. They keep the times small enough that rounding can't matter.
+const most_stops = 100
+const most_passengers = 100
+
 // How far apart the stations are drawn.
 pub const station_gap = 4200.0
 
@@ -22,9 +26,23 @@ pub data Halt { arrives: F64, boarding: F64, departs: F64 }
 // Only a plan that keeps every rule can be played.
 pub type Film { pub readonly plan: Plan, pub readonly halts: List<Halt>, walks: List<(Walk, Walk)> }
   claim is_a_solution(@plan)
+  claim @plan.passengers.size <= most_passengers
+  claim every stop, halt in @halts { is_long_enough(halt, boarders(@plan, stop)) }
+
+fn boarders(plan: Plan, stop: Int) -> Int { plan.passengers.count(it => it.ride.boards == stop) }
+
+// The last to board has sat down, with time to spare, when the train leaves.
+spec fn is_long_enough(halt: Halt, walkers: Int) -> Bool {
+  0.0 <= halt.arrives <= 1e6
+    and 0.0 <= halt.boarding <= 1e6
+    and halt.departs <= 1e6
+    and if 0 < walkers <= most_passengers {
+      halt.departs >= halt.boarding + F64(walkers - 1) * between_walkers + walk_time + 0.1
+    }
+}
 
 pub fn Film.of(plan: Plan, stops: Int) -> Film? {
-  require stops > 0
+  require 0 < stops <= most_stops and plan.passengers.size <= most_passengers
   claim (result is not none) == is_a_solution(plan)
   claim if result is some(film) { film.plan == plan and film.halts.size == stops }
 
@@ -37,15 +55,31 @@ pub fn Film.of(plan: Plan, stops: Int) -> Film? {
 }
 
 fn schedule(plan: Plan, stops: Int) -> List<Halt> {
+  require 0 < stops <= most_stops and plan.passengers.size <= most_passengers
+  claim result.size == stops
+  claim every stop, halt in result { is_long_enough(halt, boarders(plan, stop)) }
+
   var halts = List<Halt>(), arrives = 0.0
   for stop in 0..stops {
-    boarding = arrives + door_time + time_for(plan.passengers.count(it => it.ride.leaves == stop))
-    departs = boarding + time_for(plan.passengers.count(it => it.ride.boards == stop)) + door_time
-    halts.push(Halt { arrives, boarding, departs })
-    arrives = departs + ride_time
+    invariant 0.0 <= arrives <= F64(stop) * 1000.0
+
+    halt =
+      halt_for(arrives, plan.passengers.count(it => it.ride.leaves == stop), boarders(plan, stop))
+    halts.push(halt)
+    arrives = halt.departs + ride_time
   }
 
   halts
+}
+
+fn halt_for(arrives: F64, getting_off: Int, getting_on: Int) -> Halt {
+  proved require 0.0 <= arrives <= 1e5
+    and 0 <= getting_off <= most_passengers
+    and 0 <= getting_on <= most_passengers
+  claim is_long_enough(result, getting_on) and 0.0 <= result.departs <= arrives + 900.0
+
+  boarding = arrives + door_time + time_for(getting_off)
+  Halt { arrives, boarding, departs: boarding + time_for(getting_on) + door_time }
 }
 
 fn time_for(walkers: Int) -> F64 {
@@ -80,6 +114,19 @@ pub type Doing = waiting | boarding | riding | leaving | arrived
 pub data Actor { doing: Doing, pose: Pose, mood: Mood }
 
 pub fn Film.actor(self, who: Size, time: F64) -> Actor {
+  require who < @plan.passengers.size and @plan.passengers[who].ride.leaves < @halts.size
+  spec passenger = @plan.passengers[who]
+
+  // Nobody moves once settled. From when the train leaves a passenger's first stop until it reaches
+  // its last, the passenger is in the seat that the plan gave it.
+  claim if @halts[passenger.ride.boards].departs <= time <= @halts[passenger.ride.leaves].arrives {
+    result.doing == :riding
+  }
+
+  claim if result.doing == :riding {
+    passenger.seat is some(seat) and identical(result.pose, layout.seated(seat))
+  }
+
   (on, off) = (@errand_done(who, :boarding, time), @errand_done(who, :leaving, time))
   (way_on, way_off) = @walks[who]
   if on <= 0.0 {
@@ -91,7 +138,8 @@ pub fn Film.actor(self, who: Size, time: F64) -> Actor {
   }
 
   if off <= 0.0 {
-    return Actor { doing: :riding, pose: way_on.pose(1.0), mood: @pastime(who, time) }
+    seat = @plan.passengers[who].seat else panic("only a solved plan is played")
+    return Actor { doing: :riding, pose: layout.seated(seat), mood: @pastime(who, time) }
   }
 
   if off < 1.0 {
@@ -103,8 +151,15 @@ pub fn Film.actor(self, who: Size, time: F64) -> Actor {
 
 // This is 0 when the passenger's turn comes to get on or off, and 1 when it has.
 fn Film.errand_done(self, who: Size, errand: Errand, time: F64) -> F64 {
+  require who < @plan.passengers.size and @plan.passengers[who].ride.leaves < @halts.size
+  spec ride = @plan.passengers[who].ride
+  claim if @halts[ride.boards].departs <= time <= @halts[ride.leaves].arrives {
+    if errand == :boarding { result >= 1.0 } else { result <= 0.0 }
+  }
+
   stop = errand.stop(@plan.passengers[who].ride)
   ahead = @plan.passengers[..who].count(it => errand.stop(it.ride) == stop)
+  prove if errand == :boarding { ahead < boarders(@plan, stop) }
   first = if errand == :boarding { @halts[stop].boarding } else { @halts[stop].arrives + door_time }
   (time - first - F64(ahead) * between_walkers) / walk_time
 }

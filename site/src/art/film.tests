@@ -1,8 +1,28 @@
+import random
+import ../rules/grid { Cell, Facing }
+import ../rules/passenger { Seat }
+import ../rules/seats
+import ../rules/species { Species }
 import ../rules/service { Service, Train }
 import ../rules/timetable { Timetable }
 
 fn film_of(service: Service) -> Film {
   Film.of(Timetable(Train { service, day: 1 }).solution, service.stops) else panic("it's solved")
+}
+
+// A player seldom finds the generator's own solution, so this tries everyone in another seat.
+fn reseated_film(train: Train, seed: Int) -> Film {
+  var plan = Timetable(train).solution, rng = random.new(seed)
+  for who in 0..plan.passengers.size {
+    plan.unseat(who)
+    var open = seats.open_seats(plan, who)
+    rng.shuffle(edit open)
+    for seat in open {
+      if seats.try_seat(edit plan, who, seat) { break }
+    }
+  }
+
+  Film.of(plan, train.service.stops) else panic("everyone could at least sit where they were")
 }
 
 fn moments(film: Film) -> List<F64> {
@@ -14,7 +34,10 @@ test "an unfinished plan has no film" {
 }
 
 test "passengers walk only through open doors at their own stops, and otherwise sit still" {
-  film = film_of(each(Service.all))
+  check_doors(film_of(each(Service.all)))
+}
+
+fn check_doors(film: Film) {
   for time in moments(film) {
     for who, passenger in film.plan.passengers {
       actor = film.actor(who, time)
@@ -37,7 +60,10 @@ test "passengers walk only through open doors at their own stops, and otherwise 
 }
 
 test "nobody walks through a fern, or through anyone who's seated" {
-  film = film_of(each(Service.all))
+  check_aisle(film_of(each(Service.all)))
+}
+
+fn check_aisle(film: Film) {
   for time in moments(film) {
     actors = List.filled_by(
       film.plan.passengers.size,
@@ -51,6 +77,39 @@ test "nobody walks through a fern, or through anyone who's seated" {
       expect not taken.has(actor.pose.at.plus(middle.times(actor.pose.scale)).cell())
     }
   }
+}
+
+test "on any day, in any solution, everyone walks like that and settles just once" (
+  train: Train,
+  seed: Int,
+) {
+  set_time_limit(120s)
+  film = reseated_film(train, seed)
+  check_doors(film)
+  check_aisle(film)
+  for who, passenger in film.plan.passengers {
+    var stages = List<Doing>()
+    for time in moments(film) {
+      doing = film.actor(who, time).doing
+      if stages.last() != doing { stages.push(doing) }
+      if F64(passenger.ride.boards) < film.progress(time) < F64(passenger.ride.leaves) {
+        expect doing == :riding
+      }
+    }
+
+    expect stages == [Doing.waiting, :boarding, :riding, :leaving, :arrived]
+  }
+}
+
+test "a seated pose draws each part of a shape on the cell that the rules give it" {
+  (species, facing) = (each(Species.all), each(Facing.all))
+  seat = Seat { pivot: Cell { x: 3, y: 2 }, facing }
+  pose = layout.seated(seat)
+  drawn = species.shape().map(part => {
+    pose.at.plus(point.middle_of(part).rotated(pose.degrees).times(pose.scale)).cell()
+  })
+
+  expect drawn == seat.cells(species)
 }
 
 test "every journey has newspapers and yawns" {

@@ -52,6 +52,23 @@ test "the journey calls at each stop, and ends with the morning's figures" {
   )
 }
 
+test "someone who stays aboard is drawn in one seat, while the others get off and on" {
+  tab = departed()
+  percy = css(".actor.coat-parasaurolophus")
+  expect tab.attribute(css(".ride.coat-parasaurolophus"), "aria-label")
+      ?.ends_with("column 2, row 1, facing west.")
+    == true
+  wait(6s)
+  var seen = Set<Text>()
+  for _ in 0..18 {
+    expect tab.attribute(percy, "transform") == "translate(100.0 0.0) rotate(180.0) scale(1.000)"
+    seen.add(doings(tab))
+    wait(1s)
+  }
+
+  expect seen.has("leaving leaving riding waiting") and seen.has("arrived arrived riding boarding")
+}
+
 test "the journey can be paused, scrubbed, skipped and watched again" {
   tab = departed()
   tab.click("Pause")
