@@ -1,3 +1,4 @@
+import random
 import test_tabs { BrowserTab, css, open_blank_tab, open_tab }
 import ./player { press_keys }
 
@@ -128,6 +129,54 @@ test "on a phone, the largest train's floor, buttons and line all show at once" 
 test "clicking about at random breaks nothing" {
   set_time_limit(120s)
   open_tab("/?train=early&day=1").run_random_steps(60)
+}
+
+table Move   | keys: Str {
+  seat_next  | "n up"
+  turn       | "r"
+  send_back  | "backspace"
+  hint       | "h"
+  undo       | "ctrl+z"
+  redo       | "ctrl+shift+z"
+  finish     | "h h h h h h h h d"
+  change_day | ""
+  reload     | ""
+}
+
+// Each of these says who rides from where to where, and then where it sits.
+fn rides(tab: BrowserTab) -> List<Text> {
+  List.filled_by(tab.count(css(".ride")), i => {
+    tab.attribute(css(".rides li:nth-child({i + 1}) .ride"), "aria-label")
+      else panic("it has a label")
+  })
+}
+
+fn without_seats(labels: [Text]) -> List<Text> { labels.map(label => "{label.cut('.').0}") }
+
+test "whatever the player does, each day keeps its own commuters and seats" {
+  set_time_limit(120s)
+  tab = open_tab("/?train=dawn&day=2")
+  var other_day = rides(tab)
+  tab.click("Previous day")
+  var this_day = rides(tab), rng = random.new(each(0..4))
+  for _ in 0..50 {
+    move = Move.all[rng.below(Move.all.size)]
+    press_keys(tab, move.keys)
+    expect without_seats(rides(tab)) == without_seats(this_day)
+    if move is not :change_day | :reload { continue }
+
+    // Someone who's held over a seat hasn't taken it.
+    tab.press("escape")
+    this_day = rides(tab)
+    if move == :reload {
+      tab.reload()
+    } else {
+      tab.click(if tab.address().ends_with("1") { "Next day" } else { "Previous day" })
+      (this_day, other_day) = (other_day, this_day)
+    }
+
+    expect rides(tab) == this_day and tab.count(css(".actor")) == 0
+  }
 }
 
 test "what's redone is saved" {

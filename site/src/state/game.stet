@@ -4,7 +4,7 @@ import ../rules/grid { Cell, Facing }
 import ../rules/handling
 import ../rules/hint { Hint }
 import ../rules/passenger { Seat }
-import ../rules/plan { Plan, Refusal }
+import ../rules/plan { Plan, Refusal, is_same_puzzle }
 import ../rules/service { Train }
 import ./address
 import ./attempt { Attempt }
@@ -65,6 +65,11 @@ pub fn stretch_of(blockage: Blockage) -> Int {
 }
 
 fn previewed(take plan: Plan, hand: Hand?) -> Plan {
+  claim is_same_puzzle(result, old plan)
+  claim every whom, was in old plan.passengers {
+    hand?.who == whom or result.passengers[whom] == was
+  }
+
   some(Hand { who, hold, .. }) = hand else return plan
   if hold != :resting { plan.unseat(who) }
   if hold is :over(seat) { _ = plan.seat(who, seat) }
