@@ -125,10 +125,6 @@ pub proof fn ways_stay_open(before: Plan, after: Plan, passenger: Passenger, str
   }
 
   claim if reaches_a_door(before, passenger, stretch) { reaches_a_door(after, passenger, stretch) }
-
-  prove every walk: List<Cell> {
-    if is_open(before, stretch, walk) { is_open(after, stretch, walk) }
-  }
 }
 
 // So nobody gets boxed in when passengers stand up, go home or are numbered afresh.
@@ -141,6 +137,7 @@ pub proof fn only_sitting_boxes_in(before: Plan, after: Plan) {
   prove every passenger in after.passengers {
     if can_get_on_and_off(before, passenger) { can_get_on_and_off(after, passenger) }
   } by {
+    // The way on and the way off both stay open.
     ways_stay_open(before, after, passenger, passenger.ride.boards)
     ways_stay_open(before, after, passenger, passenger.ride.last_stretch())
   }

@@ -51,12 +51,14 @@ pub fn Aisle.new(car: Car, taken: [Cell]) -> Aisle {
 
   var done = 0
   while done < found.size {
+    // Every cell of the aisle gets its turn, and those that have had it have spread all they can.
     invariant every end, _ in walks { found.has(end) }
     invariant every i in 0..done { has_spread(car, taken, walks, found[i]) }
 
     from = found[done]
     neighbors = from.neighbors()
     for at, next in neighbors {
+      // That stays so while this cell spreads.
       invariant every end, _ in walks { found.has(end) }
       invariant every i in 0..done { has_spread(car, taken, walks, found[i]) }
       invariant every seen in neighbors[..at] {

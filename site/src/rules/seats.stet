@@ -46,7 +46,12 @@ pub fn try_seat(edit plan: Plan, who: Int, seat: Seat) -> Bool {
     if is_moved(old plan, moved, who, seat) and nobody_is_boxed_in(moved) { result }
   }
 
-  if plan.seat(who, seat) and is_clear_along(plan, plan.passengers[who].ride) {
+  has_sat = plan.seat(who, seat)
+  prove every moved: Plan {
+    if is_moved(old plan, moved, who, seat) { has_sat and moved == plan }
+  }
+
+  if has_sat and is_clear_along(plan, plan.passengers[who].ride) {
     proof its_own_ride_is_enough(old plan, plan, who, seat)
     return true
   }
@@ -76,8 +81,6 @@ fn is_clear_along(plan: Plan, ride: Ride) -> Bool {
   claim result == every stretch in ride.boards..ride.leaves { is_clear(plan, stretch) }
 
   for stretch in ride.boards..ride.leaves {
-    invariant every done in ride.boards..stretch { is_clear(plan, done) }
-
     aisle = access.aisle_along(plan, stretch)
     for passenger in plan.passengers {
       needs_door = stretch == passenger.ride.boards or stretch == passenger.ride.last_stretch()

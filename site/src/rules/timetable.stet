@@ -50,6 +50,7 @@ pub fn Timetable.new(train: Train) -> Timetable {
   car = furnish(train.service, edit rng)
   var plan = Plan(car, [])
   for _ in 0..most_packings {
+    // So even if no packing is fair, the last one can be solved.
     invariant is_sound(plan, train.service)
 
     plan = pack(car, train.service, edit rng)
