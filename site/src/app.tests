@@ -43,6 +43,14 @@ test "each train keeps its own work, but Undo doesn't reach back to another's" {
   expect seated(tab) == ["Percy"]
 }
 
+test "a shorter train opens at its first stretch, with nobody chosen" {
+  tab = open_tab("/?train=express&day=1")
+  tab.click(css(".ride", showing: "Trish"))
+  expect tab.value("Stretch of the line") == "4" and tab.is_enabled("Turn")
+  tab.click(css(".departures a", showing: "Dawn Shuttle"))
+  expect tab.value("Stretch of the line") == "0" and tab.is_disabled("Turn")
+}
+
 test "departing ticks off the train, and the next one starts with its planning" {
   tab = open_tab("/")
   press_keys(tab, "h h h h")

@@ -49,6 +49,14 @@ test "a hint moves someone who's sitting on the only doormat" {
   expect hint.who == 3 and hint.was_seated and access.is_passable(hint.plan)
 }
 
+test "if moving one passenger is enough, the rest of the player's work stays" {
+  timetable = Timetable(first)
+  plan = timetable.blank().with_seats([seat_at(0, 1), none, none, seat_at(2, 2)])
+  expect misplaced(plan, timetable.solution) == [0, 3]
+  hint = next(plan, timetable.solution) else panic("there's a hint")
+  expect hint.who == 3 and hint.goal.passengers[0] == plan.passengers[0]
+}
+
 test "a passenger that covers the right cells is left alone, whichever way it faces" {
   timetable = Timetable(Train { service: :early, day: 1 })
   boris = 1

@@ -57,3 +57,13 @@ test "nothing changes during the journey, and then the work can go on" (steps: L
   attempt.undo()
   expect attempt.plan.seats().map(it => it is none) == [true, false, false, false]
 }
+
+test "a hint heads for the same solution as the one before" {
+  var attempt = Attempt(first, [seat_at(0, 1), none, none, none])
+  _ = attempt.take_hint()
+  goal = copy attempt.last_hint?.goal else panic("there's a hint")
+  expect goal != Timetable(first).solution
+  attempt.clear()
+  _ = attempt.take_hint()
+  expect attempt.last_hint?.goal == goal
+}

@@ -79,3 +79,14 @@ test "a second finger turns, and a touch that's interrupted leaves the platform 
   tab.cancel_touch()
   expect presence(tab, "velociraptor") == "waiting"
 }
+
+test "a press on one train doesn't drag anyone on the next" {
+  tab = open_tab("/?train=dawn&day=2")
+  tab.click("Previous day")
+  point_at_slot(tab, 0)
+  tab.pointer_down()
+  tab.back()
+  point_at_cell(tab, 2, 1)
+  tab.pointer_up()
+  expect tab.texts(css(".day")) == ["Day 2"] and tab.count(css(".ride.seated")) == 0
+}

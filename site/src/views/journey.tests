@@ -104,3 +104,13 @@ test "going back to another train ends the journey, and each keeps its own seats
   tab.forward()
   expect tab.count(css(".actor")) == 0 and tab.is_enabled("Depart")
 }
+
+test "a second departure plays from the start, even if the first was left paused" {
+  tab = departed()
+  tab.click("Pause")
+  tab.click("Skip to the end")
+  tab.click("Back to the plan")
+  tab.click("Depart")
+  wait(2s)
+  expect doings(tab) == "boarding boarding waiting waiting"
+}
