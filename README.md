@@ -33,6 +33,9 @@ work on the same train, it remembers the last one to make a move.
 2. Each passenger must touch free floor that's connected to a door, when boarding and when leaving.
    Corners don't count as touching.
 3. Every timetable is generated from a seating that keeps both.
+4. Nobody moves once settled. A passenger has one seat for its whole ride, and no seat can be changed
+   while the journey plays.
+5. A train's puzzle for a given day never changes, since links and saved seats refer to it.
 
 The brief doesn't say who goes first when several use the same stop. Here nobody makes way: to board,
 a passenger has to get past everyone who rides its first stretch, and to leave, everyone who rides
@@ -44,28 +47,74 @@ train won't leave until it's mended.
 
 ## What's proved, and what's only tested
 
-These are proved, for every call that returns:
+Each proof is about the calls that return, and supposes that the helpers which its claim calls return
+too. None says that the code can't panic or run for ever, so indexes, overflow and each `require` are
+checked at run time wherever they aren't proved.
 
-- No plan has two passengers on one cell along the same stretch, or anyone off the floor. That
-  includes a plan that's restored from storage or made by a hint. A seat is refused only for one of
-  those reasons, and seating one passenger moves nobody else. ([plan.stet](site/src/rules/plan.stet))
-- A seated passenger is found to be boxed in exactly when no walk over free floor leads from a door
-  to its side. A plan counts as solved exactly when everyone has a seat and nobody is boxed in.
-  ([aisle.stet](site/src/rules/aisle.stet), [access.stet](site/src/rules/access.stet))
-- A journey is made for every solved plan, and for no other. ([film.stet](site/src/art/film.stet))
-- Every timetable holds a solved seating of its own passengers. This is checked on every call: the
-  generator tests its answer, and would panic rather than return a bad one.
-  ([timetable.stet](site/src/rules/timetable.stet))
+All the proofs take as given which cells a shape covers once it's turned and placed, which stretches
+a ride covers, and which cells are floor or are at a door. Those are only tested.
 
-These are only tested:
+**Sharing the floor** ([plan.stet](site/src/rules/plan.stet))
 
-- Which cells a shape covers once it's turned and placed, which stretches a ride covers, and which
-  cells are floor or are at a door. The proofs take those as given.
-- That the generator does return, with the full number of commuters and more dinosaur than floor. The
-  tests try twelve days of each train, and check the seatings with a separate, plain model.
-- That hints end in a solution.
-- That in the journey, passengers walk only through open doors and along the aisle.
-- All that the page draws and says, the mouse, touch and keys, saving, and the layout on a phone.
+- Proved: no plan has two passengers on one cell along the same stretch, or anyone off the floor. A
+  plan refuses a seat only for one of those reasons, and seating one passenger moves nobody else.
+
+**Reaching a door** ([aisle.stet](site/src/rules/aisle.stet),
+[access.stet](site/src/rules/access.stet), [seats.stet](site/src/rules/seats.stet))
+
+- Proved: a seated passenger is found to be boxed in exactly when no walk over free floor leads from
+  a door to its side. A plan counts as solved exactly when everyone has a seat and nobody is boxed in.
+- Proved: the quicker check that the generator and hints use never boxes anyone in, if nobody was
+  before. It refuses no seat that keeps both rules.
+
+**The generator** ([timetable.stet](site/src/rules/timetable.stet))
+
+- Proved: each of its steps leaves everyone seated and able to reach a door, so every timetable has a
+  solution. The car has its service's size and doors, no ride goes past the end of the line, and no
+  commuter appears twice.
+- Only tested: that it has the full number of commuters and ferns, and more dinosaur than floor. After
+  200 tries it would settle for a lesser puzzle, which can still be solved. The tests try twelve days
+  of each train and others at random, and check the seatings with a separate, plain model.
+- Only tested: that puzzles never change. [published.tests](site/src/rules/published.tests) pins every
+  shape, and each train's first forty days and four distant ones. Two page tests pin an old link and
+  an old saved solution.
+
+**Restoring saved seats** ([plan.stet](site/src/rules/plan.stet))
+
+- Proved: whatever was saved, the car, the commuters and their rides stay as they are, and nobody gets
+  a seat other than its saved one. A lawful seating comes back whole.
+- Proved: when passengers are seated as they ask, one is left on the platform only if its seat is off
+  the floor or someone else has it.
+- Only tested: writing the seats to the browser's storage, and finding the right train's there.
+
+**Hints** ([hint.stet](site/src/rules/hint.stet), [attempt.stet](site/src/state/attempt.stet))
+
+- Proved: there's a hint for every unsolved plan, and for no other. It keeps the same puzzle, and gives
+  one passenger a new seat that's part of a solution. Those that it reports as sent back were in the
+  way and are now on the platform, and nobody else moves.
+- Only tested: that a run of hints ends in a solution, that the search keeps the player's work, and
+  the conductor's words.
+
+**The page's state** ([attempt.stet](site/src/state/attempt.stet))
+
+- Proved: after any action, the plan has the car and the commuters of the open train. Any journey
+  that's playing is of that plan, and has a halt for each of that train's stops. No move, hint, Clear,
+  Undo or Redo changes a seat during it.
+- Only tested: that the open train is the one in the address, that the views draw it, and which seats
+  Clear, Undo and Redo leave.
+
+**The journey** ([film.stet](site/src/art/film.stet))
+
+- Proved: a journey is made for every solved plan, and for no other.
+- Proved: at every moment from the departure from its first stop to the arrival at its last, a
+  passenger is posed in the seat that the plan gave it. The proof allows for up to 100 stops and 100
+  passengers, and that limit is checked at run time.
+- Only tested: that a seat's pose covers the seat's cells, that the train is drawn moving at the
+  scheduled times, and that a passenger sits down and gets up just once at its own two stops. So is
+  that passengers walk only through open doors and along the aisle. The tests play random days and
+  seatings of every train.
+
+All that the page draws and says, the mouse, touch and keys, and the layout on a phone are only tested.
 
 ## The code
 
@@ -77,7 +126,7 @@ These are only tested:
 | views/ | The parts of the page, whose styles are in site/css |
 
 A train's puzzle comes from its name and its day alone, so a change to the generator changes what old
-links and saved seats refer to.
+links and saved seats refer to. If published.tests fails, undo the change, and leave the test as it is.
 
 Of Stet's own parts, it uses the look, icons, widgets/dialog, widgets/shortcuts, extra/gestures and
 extra/undo. It leaves extra/data_table, since the timetable is a chart of bars with no columns to sort
