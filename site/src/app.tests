@@ -109,6 +109,37 @@ test "two tabs don't erase each other's trains" {
   expect seated(one).size == 2 and seated(two).size == 2
 }
 
+test "a move in a tab that was left open doesn't erase what was done in another" {
+  (old_tab, new_tab) = (open_tab("/"), open_tab("/"))
+  press_keys(new_tab, "h h h")
+  old_tab.press("h")
+  expect seated(open_tab("/")) == ["Terry", "Val", "Percy", "Hank"]
+}
+
+test "nor does a move in a tab that was asleep, and didn't hear of that work" {
+  elsewhere = open_tab("/", browser: "elsewhere")
+  press_keys(elsewhere, "h h h")
+  tab = open_tab("/")
+  tab.store(
+    :local,
+    "dinosaur-commute",
+    elsewhere.stored(:local, "dinosaur-commute"),
+    is_heard: false,
+  )
+  tab.press("h")
+  tab.reload()
+  expect seated(tab) == ["Terry", "Val", "Percy", "Hank"]
+}
+
+test "nor does its Undo" {
+  (old_tab, new_tab) = (open_tab("/"), open_tab("/"))
+  old_tab.press("h")
+  new_tab.reload()
+  press_keys(new_tab, "h h h")
+  old_tab.press("ctrl+z")
+  expect seated(open_tab("/")) == ["Terry", "Val", "Percy", "Hank"]
+}
+
 test "the puzzle can be played when nothing can be saved" {
   tab = open_blank_tab()
   tab.set_storage_full(true)
