@@ -192,6 +192,10 @@ fn rides(tab: BrowserTab) -> List<Text> {
 
 fn without_seats(labels: [Text]) -> List<Text> { labels.map(label => "{label.cut('.').0}") }
 
+fn change_day(tab: BrowserTab) {
+  tab.click(if tab.address().ends_with("1") { "Next day" } else { "Previous day" })
+}
+
 test "whatever the player does, each day keeps its own commuters and seats" {
   set_time_limit(120s)
   tab = open_tab("/?train=dawn&day=2")
@@ -210,11 +214,31 @@ test "whatever the player does, each day keeps its own commuters and seats" {
     if move == :reload {
       tab.reload()
     } else {
-      tab.click(if tab.address().ends_with("1") { "Next day" } else { "Previous day" })
+      change_day(tab)
       (this_day, other_day) = (other_day, this_day)
     }
 
     expect rides(tab) == this_day and tab.count(css(".actor")) == 0
+  }
+}
+
+test "whichever tab the player turns to, the planning goes on from the latest seats" {
+  set_time_limit(120s)
+  tabs = [open_tab("/"), open_tab("/")]
+  var latest = Map<Text, List<Text>>(), rng = random.new(each(0..4))
+  for _ in 0..50 {
+    tab = tabs[rng.below(tabs.size)]
+    if tab.count(css(".actor")) > 0 { tab.click("Back to the plan") }
+    expect rides(tab) == latest.get_or_insert(tab.address(), rides(tab))
+
+    match Move.all[rng.below(Move.all.size)] {
+      :reload => tab.reload()
+      :change_day => change_day(tab)
+      move => {
+        press_keys(tab, "{move.keys} escape")
+        latest[tab.address()] = rides(tab)
+      }
+    }
   }
 }
 
