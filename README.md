@@ -23,8 +23,8 @@ It can all be done from the keyboard, and the question mark lists the keys. A hi
 commuter, and keeps your work if a short search finds a way to.
 
 There are five trains, with 4 to 12 commuters, and each has a new puzzle for every numbered day. The
-address names the puzzle, so a link shares it. The browser remembers each train's seats. If two tabs
-work on the same train, it remembers the last one to make a move.
+address names the puzzle, so a link shares it. The browser remembers each train's seats. Tabs that have the same
+train open show the same seats, and a move in one starts Undo afresh in the others.
 
 ## The rules
 
@@ -85,7 +85,10 @@ a ride covers, and which cells are floor or are at a door. Those are only tested
   a seat other than its saved one. A lawful seating comes back whole.
 - Proved: when passengers are seated as they ask, one is left on the platform only if its seat is off
   the floor or someone else has it.
-- Only tested: writing the seats to the browser's storage, and finding the right train's there.
+- Proved: when a tab that's planning takes up another's lawful seating, it gets it whole. If nothing is
+  saved, it keeps its own.
+- Only tested: writing the seats to the browser's storage, finding the right train's there, and that a
+  tab takes them up before each move.
 
 **Hints** ([hint.stet](site/src/rules/hint.stet), [attempt.stet](site/src/state/attempt.stet))
 

@@ -140,12 +140,43 @@ test "nor does its Undo" {
   expect seated(open_tab("/")) == ["Terry", "Val", "Percy", "Hank"]
 }
 
+test "a journey plays on while another tab changes the seats, which show afterward" {
+  (watching, other) = (open_tab("/"), open_tab("/"))
+  press_keys(watching, "h h h h d")
+  press_keys(other, "n backspace")
+  expect watching.is_visible("Pause") and seated(watching).size == 4
+  watching.click("Back to the plan")
+  expect seated(watching) == ["Val", "Percy", "Hank"]
+}
+
+test "only another tab's work on this train lets go of a passenger and ends Undo" {
+  (tab, other) = (open_tab("/"), open_tab("/?train=dawn&day=2"))
+  tab.press("h")
+  other.press("h")
+  other.click("Previous day")
+  expect tab.is_enabled("Turn") and tab.is_enabled("Undo")
+  other.press("h")
+  expect tab.is_disabled("Turn") and tab.is_disabled("Undo") and seated(tab).size == 2
+}
+
+test "the work on the screen stays when the browser's storage is emptied" {
+  tab = open_tab("/")
+  press_keys(tab, "h h")
+  tab.store(:local, "dinosaur-commute", none)
+  tab.press("h")
+  tab.reload()
+  expect seated(tab).size == 3
+}
+
 test "the puzzle can be played when nothing can be saved" {
   tab = open_blank_tab()
   tab.set_storage_full(true)
   tab.visit("/")
   press_keys(tab, "h h h h d")
   expect tab.is_visible("Pause")
+  tab.click("Next day")
+  tab.click("Previous day")
+  expect seated(tab).size == 4
 }
 
 test "the help lists the keys, and they do nothing behind it" {
@@ -229,7 +260,8 @@ test "whichever tab the player turns to, the planning goes on from the latest se
   for _ in 0..50 {
     tab = tabs[rng.below(tabs.size)]
     if tab.count(css(".actor")) > 0 { tab.click("Back to the plan") }
-    expect rides(tab) == latest.get_or_insert(tab.address(), rides(tab))
+    shown = rides(tab)
+    expect shown == latest.get_or_insert(tab.address(), shown)
 
     match Move.all[rng.below(Move.all.size)] {
       :reload => tab.reload()

@@ -102,6 +102,23 @@ pub fn Attempt.redo(edit self) {
   if @film is none and @history.redo(edit seats) { @plan = @timetable.blank().with_seats(seats) }
 }
 
+// Takes up the seats that another tab has saved. The history goes, or Undo would erase that work.
+pub fn Attempt.catch_up(edit self, saved: [Seat?]) {
+  claim every theirs: Plan {
+    if @film is none and is_same_puzzle(theirs, @plan) and theirs.seats() == saved {
+      @plan == theirs
+    }
+  }
+
+  // If nothing is saved, as when the browser's storage has been emptied, the work here stays.
+  claim if saved.is_empty() { @plan == old @plan }
+
+  latest = @plan.with_seats(saved)
+  if @film is not none or latest == @plan { return }
+  @history.clear()
+  @plan = latest
+}
+
 // Returns false if the plan isn't solved.
 pub fn Attempt.depart(edit self) -> Bool {
   claim result == is_a_solution(@plan) and result == (@film is not none)

@@ -40,6 +40,11 @@ pub fn save(attempt: Attempt) {
 }
 
 // What's saved may be from another version of the page, so each seat has to be allowed afresh.
-pub fn restore(train: Train) -> Attempt {
-  Attempt(train, @saved.value.drafts.first_where(it => it.train == train)?.seats else [])
+pub fn seats_of(train: Train) -> List<Seat?> {
+  @saved.value.drafts.first_where(it => it.train == train)?.seats else []
 }
+
+pub fn restore(train: Train) -> Attempt { Attempt(train, seats_of(train)) }
+
+// A tab that has been asleep may not have heard what the others saved.
+pub fn read_again() { @saved.read_again() }

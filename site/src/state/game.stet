@@ -179,8 +179,27 @@ pub fn return_to_planning() {
   scrub_to(0)
 }
 
-// Every change that the player makes to the plan comes through here, so that it's saved.
+live saved_seats = diary.seats_of(@train)
+
+// Another tab may be working on the same train. A journey that's playing here isn't cut short.
+task follow_other_tabs {
+  run while @film is none
+  restart on @saved_seats
+
+  catch_up()
+}
+
+fn catch_up() {
+  before = @plan.seats()
+  @attempt.catch_up(@saved_seats)
+  if @plan.seats() != before { put_down() }
+}
+
+// Every change that the player makes to the plan comes through here, so that it starts from the
+// latest seats, and is saved.
 fn change<T>(make_change: fn(edit Attempt) -> T) -> T {
+  diary.read_again()
+  catch_up()
   before = @plan.seats()
   outcome = make_change(edit @attempt)
   if @plan.seats() != before { diary.save(@attempt) }
