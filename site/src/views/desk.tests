@@ -103,6 +103,14 @@ test "a hint moves someone who's in a hopeless seat" {
   expect notice(tab) == "The conductor asks Hank to move."
 }
 
+test "a hint doesn't move someone out of the seat that the first hint gave" {
+  tab = open_tab("/?train=express&day=7")
+  press_keys(tab, "h left h ctrl+z ctrl+z")
+  expect seated(tab).size == 1
+  tab.press("h")
+  expect notice(tab).ends_with("to a seat.") and seated(tab).size == 2
+}
+
 test "the conductor speaks first of the trouble that's on the screen" {
   tab = open_tab("/")
   press_keys(tab, "n n n up escape")
