@@ -16,6 +16,15 @@ pub spec fn solves(goal: Plan, plan: Plan) -> Bool {
   is_same_puzzle(goal, plan) and is_a_solution(goal)
 }
 
+// Everyone who's seated so far is where the goal has them.
+pub fn leads_to(plan: Plan, goal: Plan) -> Bool {
+  claim result == every who, passenger in plan.passengers {
+    passenger.seat is none or passenger.has_cells_of(goal.passengers[who])
+  }
+
+  misplaced(plan, goal).is_empty()
+}
+
 // The hint has done to this plan all that it says, and nothing else.
 pub spec fn is_truthful(hint: Hint, before: Plan) -> Bool {
   is_same_puzzle(hint.plan, before)
@@ -42,6 +51,11 @@ pub fn next(plan: Plan, known: Plan) -> Hint? {
   // A hint never leads the player to a seat that no solution has.
   claim if solves(known, plan) and result is some(hint) {
     solves(hint.goal, plan) and hint.plan.passengers[hint.who] == hint.goal.passengers[hint.who]
+  }
+
+  // Work that's known to be right is left alone.
+  claim if solves(known, plan) and leads_to(plan, known) and result is some(hint) {
+    not hint.was_seated
   }
 
   // When the conductor shows a newcomer to a seat, there's no mention of anyone being sent back.
@@ -88,6 +102,7 @@ fn step_toward(plan: Plan, goal: Plan, who: Size) -> Hint {
 // It would rather move nobody, and then just one passenger, before it falls back on what it knows.
 fn choose_goal(plan: Plan, known: Plan) -> Plan {
   claim if solves(known, plan) { solves(result, plan) }
+  claim if leads_to(plan, known) { result == known }
 
   suspects = misplaced(plan, known)
   if suspects.is_empty() { return known }

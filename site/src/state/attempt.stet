@@ -3,7 +3,7 @@
 import extra/undo { History }
 import ../art/film { Film }
 import ../rules/access { is_a_solution }
-import ../rules/hint { Hint, is_truthful, solves }
+import ../rules/hint { Hint, is_truthful, leads_to, solves }
 import ../rules/passenger { Seat }
 import ../rules/plan { Plan, is_moved, is_same_puzzle }
 import ../rules/service { Train }
@@ -75,6 +75,13 @@ pub fn Attempt.take_hint(edit self) -> Size? {
       and is_truthful(given, old @plan)
   } else {
     @plan == old @plan
+  }
+
+  // Nobody is moved if the seats so far are part of the timetable's solution, or of the one that
+  // the last hint was heading for.
+  claim if leads_to(old @plan, @timetable.solution)
+      or (old @last_hint is some(last) and leads_to(old @plan, last.goal)) {
+    every who, was in old @plan.passengers { was.seat is none or @plan.passengers[who] == was }
   }
 
   given = try hint.next(@plan, @last_hint?.goal else @timetable.solution)
