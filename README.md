@@ -95,8 +95,10 @@ a ride covers, and which cells are floor or are at a door. Those are only tested
 - Proved: there's a hint for every unsolved plan, and for no other. It keeps the same puzzle, and gives
   one passenger a new seat that's part of a solution. Those that it reports as sent back were in the
   way and are now on the platform, and nobody else moves.
-- Only tested: that a run of hints ends in a solution, that the search keeps the player's work, and
-  the conductor's words.
+- Proved: a hint moves nobody if the seats so far are part of the generator's solution, or of the one
+  that the last hint was heading for.
+- Only tested: that a run of hints ends in a solution, that the search keeps any other work, and the
+  conductor's words.
 
 **The page's state** ([attempt.stet](site/src/state/attempt.stet))
 

@@ -84,10 +84,17 @@ pub fn Attempt.take_hint(edit self) -> Size? {
     every who, was in old @plan.passengers { was.seat is none or @plan.passengers[who] == was }
   }
 
-  given = try hint.next(@plan, @last_hint?.goal else @timetable.solution)
+  given = try hint.next(@plan, @known_solution())
   @adopt(given.plan)
   @last_hint = given
   given.who
+}
+
+// Hints keep to one goal, unless the player has left it for the timetable's own solution.
+fn Attempt.known_solution(self) -> Plan {
+  last = @last_hint else return @timetable.solution
+  is_back = leads_to(@plan, @timetable.solution) and not leads_to(@plan, last.goal)
+  if is_back { @timetable.solution } else { last.goal }
 }
 
 // Each new step comes through here.
