@@ -120,6 +120,14 @@ test "the conductor speaks first of the trouble that's on the screen" {
   expect tab.count("Show me") == 0
 }
 
+test "an old hint doesn't hide the trouble when its passenger is chosen again" {
+  tab = open_tab("/")
+  press_keys(tab, "n up right n up n n up h")
+  expect notice(tab) == "The conductor asks Terry to move."
+  press_keys(tab, "escape n")
+  expect notice(tab) == "Terry can't get on at Amber Gate, with no free floor to a door."
+}
+
 test "a passenger that's too long to lie across the car is told so" {
   tab = open_tab("/?train=early&day=1")
   press_keys(tab, "n r up")
