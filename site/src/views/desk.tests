@@ -1,3 +1,4 @@
+import random
 import test_tabs { BrowserTab, css, open_tab }
 import ../player { drawn_at, notice, presence, press_keys }
 
@@ -126,6 +127,25 @@ test "an old hint doesn't hide the trouble when its passenger is chosen again" {
   expect notice(tab) == "The conductor asks Terry to move."
   press_keys(tab, "escape n")
   expect notice(tab) == "Terry can't get on at Amber Gate, with no free floor to a door."
+}
+
+test "the conductor tells of each hint when it's given, and never comes back to it" {
+  set_time_limit(120s)
+  tab = open_tab("/?train=early&day=1")
+  moves = ["h", "h", "n", "n n n n n n", "escape", "left", "r r r r", "]", "ctrl+z ctrl+shift+z"]
+  var rng = random.new(each(0..4))
+  for _ in 0..20 {
+    for key in moves[rng.below(moves.size)].words() {
+      before = notice(tab)
+      tab.press(key)
+      is_of_a_hint = notice(tab).starts_with("The conductor")
+      if key == "h" {
+        expect is_of_a_hint or tab.is_enabled("Depart")
+      } else {
+        expect not is_of_a_hint or notice(tab) == before
+      }
+    }
+  }
 }
 
 test "a passenger that's too long to lie across the car is told so" {
