@@ -14,7 +14,7 @@ import ./diary
 // taken, or has been dragged outside the car.
 pub type Hold = resting | over(Seat) | outside
 
-pub data Hand { who: Size, facing: Facing, hold: Hold = :resting }
+pub data Hand { who: Size, facing: Facing, hold: Hold = :resting, is_hinted: Bool = false }
 
 var attempt = diary.restore(address.train else diary.last_train)
 pub var hand: Hand? = none
@@ -23,14 +23,8 @@ pub live train = @attempt.train
 pub live plan = @attempt.plan
 pub live film = @attempt.film
 
-// A hint is news until the player changes the plan or chooses someone else.
-pub live fresh_hint: Hint? = if @attempt.last_hint is some(given)
-    and given.plan == @preview
-    and is_held(given.who) {
-  given
-} else {
-  none
-}
+// A hint is news until its passenger is moved or let go, since either of those replaces the hand.
+pub live fresh_hint: Hint? = if @hand?.is_hinted == true { @attempt.last_hint } else { none }
 
 // The stretch of track that the floor plan shows.
 pub var stretch = 0
@@ -154,6 +148,7 @@ pub fn clear() {
 pub fn take_hint() {
   put_down()
   pick(change((edit it) => it.take_hint()) else return)
+  if edit @hand is some(held) { held.is_hinted = true }
 }
 
 pub fn undo() {
