@@ -1,6 +1,8 @@
+import json
 import random
 import test_tabs { BrowserTab, css, open_blank_tab, open_tab }
 import ./player { press_keys }
+import ./rules/service { Day, Service, Train }
 
 with test_tabs
 
@@ -194,6 +196,23 @@ test "on a phone, the largest train's floor, buttons and line all show at once" 
     and not tab.overflows_horizontally(css(".desk"))
   line = tab.bounding_box(css(".line-map"))
   expect line.y + line.height <= 800.0 and tab.bounding_box(css("#scene .floor")).width > 300.0
+}
+
+// This player has finished every train on this day, so the departure board is full of ticks.
+fn regular(day: Day) -> BrowserTab {
+  trains = json.encode(Service.all.map(service => Train { service, day }))
+  tab = open_blank_tab()
+  tab.store(:local, "dinosaur-commute", "\{\"visited\":{trains},\"finished\":{trains}}")
+  tab.visit("/")
+  expect tab.count(css(".finished")) == 6
+  tab
+}
+
+test "on a phone that's on its side, the ticks don't push Next day off the screen" {
+  tab = regular(1)
+  tab.resize(844, 390)
+  next_day = tab.bounding_box("Next day")
+  expect next_day.x + next_day.width <= 844.0
 }
 
 test "clicking about at random breaks nothing" {
