@@ -215,6 +215,23 @@ test "on a phone that's on its side, the ticks don't push Next day off the scree
   expect next_day.x + next_day.width <= 844.0
 }
 
+test "the page fits any window, on any day, while planning and during the journey" {
+  set_time_limit(120s)
+  tab = regular(each(1, 365, Int.max_value()))
+  if each(false, true) {
+    press_keys(tab, "h ".repeat(12) + "d")
+    tab.click("Pause")
+  }
+
+  // These take in the narrowest width of each layout in css/narrow.css.
+  for width in 321..1300 by 64 {
+    tab.resize(width, 600)
+    for part in ["html", ".masthead", ".masthead h1", ".desk"] {
+      expect not tab.overflows_horizontally(css(part))
+    }
+  }
+}
+
 test "clicking about at random breaks nothing" {
   set_time_limit(120s)
   open_tab("/?train=early&day=1").run_random_steps(60)
