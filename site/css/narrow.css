@@ -1,5 +1,7 @@
 @media (max-width: 72rem) {
   main { grid-template-columns: minmax(0, 1fr) 24rem }
+  .masthead { column-gap: 1rem }
+  .masthead h1 { font-size: 1.2rem }
   .departures small { display: none }
   .departures a { padding-block: 0.4rem }
 
@@ -12,8 +14,8 @@
   .page { display: block; height: auto }
   main { display: block }
 
-  .masthead { flex-wrap: wrap; gap: 0.2rem 0.25rem; padding: 0.4rem 0.5rem }
-  .masthead h1 { flex: 1 1 0; min-width: 0; font-size: clamp(0.9rem, 4vw, 1.45rem); line-height: 1.1; white-space: normal }
+  .masthead { gap: 0.2rem 0.25rem; padding: 0.4rem 0.5rem }
+  .masthead h1 { max-width: none; font-size: clamp(0.9rem, 4vw, 1.45rem) }
   .departures { order: 1; width: 100% }
   .departures a { flex: 1; padding-inline: 0 }
 

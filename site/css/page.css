@@ -6,15 +6,17 @@
   min-height: 36rem;
 }
 
+/* Ticks and long days widen the board. The title wraps first, and then the row does. */
 .masthead {
   display: flex;
+  flex-wrap: wrap;
   align-items: center;
   gap: 0.5rem 1.5rem;
   padding: 0.5rem 1rem;
   background: #123f35;
   color: #fdf6e3;
 
-  h1 { margin: 0; font-size: 1.45rem; white-space: nowrap; color: inherit }
+  h1 { flex: 1 1 0; min-width: min-content; max-width: max-content; margin: 0; font-size: 1.45rem; line-height: 1.1; overflow-wrap: normal; color: inherit }
 }
 
 .masthead a { color: inherit; text-decoration: none }
