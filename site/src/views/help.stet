@@ -22,7 +22,8 @@ pub view HelpButton() {
         <div>
           <HouseRules/>
           <p>
-            "Drag a commuter to move it, or tap it and then tap the floor. Tap it again, or right-click, to turn it. "
+            "Drag a commuter to move it. To seat one that's waiting, you can also tap it and then tap the floor. "
+            "Tap it again, or right-click, to turn it. "
             "Anyone that it will meet elsewhere on its ride shows faintly."
           </p>
           <p>
