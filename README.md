@@ -11,6 +11,25 @@ only been tried in Chromium.
     stet test           # the page tests need Node 22.15 or later, and Chromium
     stet prove
 
+## Questions for the owner
+
+1. **Should commuters who use the same stop take turns?** Today nobody makes way (see the rules below).
+   So a seating is refused even if it would work with the far commuter boarding first. Taking turns
+   would allow more solutions, but the lit floor would no longer tell the whole story.
+2. **Should a hint say when it has given up?** If its short search can't finish the player's seating,
+   it moves someone, just as if the seat were wrong. On the two largest trains that happens to one or
+   two in a hundred seatings that could be finished. It could search for longer, or say that it's unsure.
+3. **Should Undo outlast a visit?** Only the seats are saved. So Clear, which doesn't ask first, is
+   final once the player reloads or opens another train. It could ask, or the history could be saved.
+4. **Is one saved record for all trains safe enough?** If any part of it can't be read, every train
+   starts empty without a word, and the old text is set aside under `dinosaur-commute.unread`. This
+   version never writes such a part, but adding a service and then rolling back would. A browser that's
+   killed may also lose its last minute of moves. `storage.records` would mend both, but what people
+   have saved would have to be moved over.
+5. **Is a rare, lesser puzzle acceptable?** The generator gives up after 200 tries, and that day may
+   then have fewer commuters. It can still be solved. No such day is known, and they're estimated at
+   under one Express day in ten million. Trying for longer would change them, against the fifth rule.
+
 ## Playing
 
 - **Drag** a commuter from the platform into the car, or tap it and then tap the floor.
@@ -23,8 +42,9 @@ It can all be done from the keyboard, and the question mark lists the keys. A hi
 commuter, and keeps your work if a short search finds a way to.
 
 There are five trains, with 4 to 12 commuters, and each has a new puzzle for every numbered day. The
-address names the puzzle, so a link shares it. The browser remembers each train's seats. Tabs that have the same
-train open show the same seats, and a move in one starts Undo afresh in the others.
+address names the puzzle, so a link shares it. The browser remembers each train's seats. Tabs that
+have the same train open show the same seats, and a move in one starts Undo afresh in the others. A tab
+that's playing the journey catches up when it goes back to the plan.
 
 ## The rules
 
@@ -97,14 +117,14 @@ a ride covers, and which cells are floor or are at a door. Those are only tested
   way and are now on the platform, and nobody else moves.
 - Proved: a hint moves nobody if the seats so far are part of the generator's solution, or of the one
   that the last hint was heading for.
-- Only tested: that a run of hints ends in a solution, that the search keeps any other work, and the
-  conductor's words.
+- Only tested: that a run of hints ends in a solution, and the conductor's words. That the search
+  keeps any other work is tested only on the smallest train, and isn't always so on the larger ones.
 
 **The page's state** ([attempt.stet](site/src/state/attempt.stet))
 
 - Proved: after any action, the plan has the car and the commuters of the open train. Any journey
   that's playing is of that plan, and has a halt for each of that train's stops. No move, hint, Clear,
-  Undo or Redo changes a seat during it.
+  Undo, Redo or other tab changes a seat during it.
 - Only tested: that the open train is the one in the address, that the views draw it, and which seats
   Clear, Undo and Redo leave.
 
