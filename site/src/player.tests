@@ -5,7 +5,12 @@
 //   #.          #.        ##.         #.#
 //   O#          O#        .O#         #O#
 //   #.
-import test_tabs { BrowserTab, css, wait }
+import json
+import test_tabs { BrowserTab, css, open_blank_tab, wait }
+import ./rules/passenger { Seat }
+import ./rules/service { Train }
+import ./rules/species { Species }
+import ./rules/timetable { Timetable }
 
 pub fn point_at_cell(tab: BrowserTab, x: Int, y: Int) {
   tab.point_at(css("#scene"), F64(x * 100), F64(y * 100))
@@ -58,4 +63,15 @@ pub fn drag_from_slot(tab: BrowserTab, who: Int, x: F64, y: F64) {
   point_at_slot(tab, who)
   tab.pointer_down()
   tab.point_at(css("#scene"), x, y)
+}
+
+// Opens a train on which just one commuter has sat down.
+pub fn open_with(train: Train, species: Species, seat: Seat) -> BrowserTab {
+  plan = Timetable(train).blank()
+  seats = plan.passengers.map(it => if it.species == species { some(seat) } else { none })
+  tab = open_blank_tab()
+  tab.store(:local, "dinosaur-commute", json.fill(`{"drafts":[{"train":?,"seats":?}]}`, train, seats))
+  tab.visit("/?train={train.service.name}&day={train.day}")
+  expect tab.texts(css(".ride.seated")) == [species.commuter]
+  tab
 }

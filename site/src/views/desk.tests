@@ -1,6 +1,8 @@
 import random
 import test_tabs { BrowserTab, css, open_tab }
-import ../player { drawn_at, notice, presence, press_keys }
+import ../player { drawn_at, notice, open_with, presence, press_keys }
+import ../rules/samples { seat_at }
+import ../rules/service { Service, Train }
 
 with test_tabs
 
@@ -102,6 +104,36 @@ test "a hint moves someone who's in a hopeless seat" {
   tab = open_tab("/")
   press_keys(tab, "n n n n up h")
   expect notice(tab) == "The conductor asks Hank to move."
+}
+
+fn whereabouts(tab: BrowserTab, name: Str) -> Text { tab.name_of(css(".ride", showing: name)) }
+
+test "hints finish a large train around a good first seat" {
+  train = each(Train { service: :express, day: 2 }, Train { service: :rush, day: 5 })
+  tab = open_with(train, :triceratops, seat_at(0, 0))
+  for count in 2..=train.service.commuters {
+    tab.click("Hint")
+    expect seated(tab).size == count
+    expect whereabouts(tab, "Trish").ends_with("column 1, row 1, facing east.")
+  }
+
+  expect tab.is_enabled("Depart")
+}
+
+test "a hint says when a seat on a large train can't work" {
+  tab = open_with(Train { service: :express, day: 1 }, :triceratops, seat_at(6, 0))
+  tab.click("Hint")
+  expect notice(tab) == "These seats can't work. The conductor asks Trish to move."
+  expect not whereabouts(tab, "Trish").ends_with("column 7, row 1, facing east.")
+}
+
+test "a hint tells a bad seat from the good one beside it" {
+  tab = open_with(Train { service: :dawn, day: 1 }, :pteranodon, seat_at(1, 1))
+  tab.click("Hint")
+  expect notice(tab) == "These seats can't work. The conductor asks Terry to move."
+  press_keys(tab, "ctrl+z n left h")
+  expect notice(tab).ends_with("to a seat.") and seated(tab).size == 2
+  expect whereabouts(tab, "Terry").ends_with("column 1, row 2, facing east.")
 }
 
 test "a hint doesn't move someone out of the seat that the first hint gave" {
