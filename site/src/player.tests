@@ -70,7 +70,11 @@ pub fn open_with(train: Train, species: Species, seat: Seat) -> BrowserTab {
   plan = Timetable(train).blank()
   seats = plan.passengers.map(it => if it.species == species { some(seat) } else { none })
   tab = open_blank_tab()
-  tab.store(:local, "dinosaur-commute", json.fill(`{"drafts":[{"train":?,"seats":?}]}`, train, seats))
+  tab.store(
+    :local,
+    "dinosaur-commute",
+    json.fill(`{"drafts":[{"train":?,"seats":?}]}`, train, seats),
+  )
   tab.visit("/?train={train.service.name}&day={train.day}")
   expect tab.texts(css(".ride.seated")) == [species.commuter]
   tab

@@ -102,6 +102,17 @@ pub spec fn is_a_solution(plan: Plan) -> Bool {
   }
 }
 
+// The goal is a solution that has everyone who's seated so far on the same squares.
+pub spec fn finishes(goal: Plan, plan: Plan) -> Bool {
+  is_same_puzzle(goal, plan) and is_a_solution(goal) and every who, passenger in plan.passengers {
+    passenger.seat is none or passenger.has_cells_of(goal.passengers[who])
+  }
+}
+
+pub spec fn can_work(plan: Plan) -> Bool {
+  any goal: Plan { finishes(goal, plan) }
+}
+
 pub fn is_solved(plan: Plan) -> Bool {
   claim result == is_a_solution(plan)
 

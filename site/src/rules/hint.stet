@@ -1,12 +1,19 @@
 // Hints. A puzzle has many solutions, so a hint heads for one that keeps the player's work if it
 // can.
-import ./access { is_a_solution, nobody_is_boxed_in }
+import ./access { can_work, is_a_solution, nobody_is_boxed_in }
 import ./plan { Plan, is_same_puzzle }
 import ./seats
 
 // `plan` has `who` in its new seat. `goal` is the solution that this is a step toward, which the
-// next hint starts from.
-pub data Hint { who: Size, plan: Plan, goal: Plan, was_seated: Bool, sent_back: List<Size> }
+// next hint starts from. A hint isn't sure if it couldn't tell whether the seats so far can work.
+pub data Hint {
+  who: Size,
+  plan: Plan,
+  goal: Plan,
+  was_seated: Bool,
+  sent_back: List<Size>,
+  is_sure: Bool = true,
+}
 
 // These limit how many seats a search tries, so that the page doesn't stall.
 const tries_as_it_is = 600
@@ -56,6 +63,11 @@ pub fn next(plan: Plan, known: Plan) -> Hint? {
   // Work that's known to be right is left alone.
   claim if solves(known, plan) and leads_to(plan, known) and result is some(hint) {
     not hint.was_seated
+  }
+
+  // A hint that's sure moves somebody exactly when the seats so far can't work.
+  claim if solves(known, plan) and result is some(hint) and hint.is_sure {
+    hint.was_seated == not can_work(plan)
   }
 
   // When the conductor shows a newcomer to a seat, there's no mention of anyone being sent back.

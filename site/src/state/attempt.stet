@@ -2,7 +2,7 @@
 // after any action, including one that's added later.
 import extra/undo { History }
 import ../art/film { Film }
-import ../rules/access { is_a_solution }
+import ../rules/access { can_work, is_a_solution }
 import ../rules/hint { Hint, is_truthful, leads_to, solves }
 import ../rules/passenger { Seat }
 import ../rules/plan { Plan, is_moved, is_same_puzzle }
@@ -81,6 +81,11 @@ pub fn Attempt.take_hint(edit self) -> Size? {
   // the last hint was heading for.
   claim if leads_to(old @plan, @timetable.solution)
       or (old @last_hint is some(last) and leads_to(old @plan, last.goal)) {
+    every who, was in old @plan.passengers { was.seat is none or @plan.passengers[who] == was }
+  }
+
+  // Nor is anybody moved out of seats that can work, unless the hint owns that it isn't sure.
+  claim if can_work(old @plan) and @last_hint?.is_sure == true {
     every who, was in old @plan.passengers { was.seat is none or @plan.passengers[who] == was }
   }
 
