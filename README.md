@@ -38,8 +38,15 @@ only been tried in Chromium.
   door is lit.
 - **Depart** once everyone has a seat and nobody is boxed in.
 
-It can all be done from the keyboard, and the question mark lists the keys. A hint seats one
-commuter, and keeps your work if a short search finds a way to.
+It can all be done from the keyboard, and the question mark lists the keys.
+
+A hint seats a waiting commuter and moves nobody, if some solution has everyone who's seated on the same
+squares. If none has, the conductor says that these seats can't work, and moves someone. To answer
+within two seconds, it gives up after trying 100,000 seats, and may then move someone while saying that
+it isn't sure. That may happen for at most one in a hundred first seats of the Express's large commuters
+(squares times stretches, 12 or more). On days 1 to 60 it happens for none of the 7,997. The limit counts
+seats and not time, so every device gives the same hint. The longest takes about half a second on a
+desktop, so a device that's over four times slower may need more than two.
 
 There are five trains, with 4 to 12 commuters, and each has a new puzzle for every numbered day. The
 address names the puzzle, so a link shares it. The browser remembers each train's seats. Tabs that
@@ -56,6 +63,8 @@ that's playing the journey catches up when it goes back to the plan.
 4. Nobody moves once settled. A passenger has one seat for its whole ride, and no seat can be changed
    while the journey plays.
 5. A train's puzzle for a given day never changes, since links and saved seats refer to it.
+6. The conductor never says that seats can't work when they can, and never moves anyone out of seats
+   that can work without saying that it isn't sure.
 
 The brief doesn't say who goes first when several use the same stop. Here nobody makes way: to board,
 a passenger has to get past everyone who rides its first stretch, and to leave, everyone who rides
@@ -84,7 +93,7 @@ a ride covers, and which cells are floor or are at a door. Those are only tested
 
 - Proved: a seated passenger is found to be boxed in exactly when no walk over free floor leads from
   a door to its side. A plan counts as solved exactly when everyone has a seat and nobody is boxed in.
-- Proved: the quicker check that the generator and hints use never boxes anyone in, if nobody was
+- Proved: the quicker check that the generator uses never boxes anyone in, if nobody was
   before. It refuses no seat that keeps both rules.
 
 **The generator** ([timetable.stet](site/src/rules/timetable.stet))
@@ -110,15 +119,19 @@ a ride covers, and which cells are floor or are at a door. Those are only tested
 - Only tested: writing the seats to the browser's storage, finding the right train's there, and that a
   tab takes them up before each move.
 
-**Hints** ([hint.stet](site/src/rules/hint.stet), [attempt.stet](site/src/state/attempt.stet))
+**Hints** ([hint.stet](site/src/rules/hint.stet), [search.stet](site/src/rules/search.stet),
+[attempt.stet](site/src/state/attempt.stet))
 
 - Proved: there's a hint for every unsolved plan, and for no other. It keeps the same puzzle, and gives
   one passenger a new seat that's part of a solution. Those that it reports as sent back were in the
   way and are now on the platform, and nobody else moves.
 - Proved: a hint moves nobody if the seats so far are part of the generator's solution, or of the one
   that the last hint was heading for.
-- Only tested: that a run of hints ends in a solution, and the conductor's words. That the search
-  keeps any other work is tested only on the smallest train, and isn't always so on the larger ones.
+- Proved: a hint that's sure moves somebody exactly when no solution has everyone who's seated on the
+  same squares. The search overlooks no solution unless it gives up. That what it finds is a solution
+  is checked on every call.
+- Only tested: how seldom a hint is unsure, that a run of hints ends in a solution, and that the
+  conductor's words match the hint. Its time was measured by hand.
 
 **The page's state** ([attempt.stet](site/src/state/attempt.stet))
 

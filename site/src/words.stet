@@ -53,9 +53,18 @@ pub fn explain_blockage(plan: Plan, blockage: Blockage) -> Text {
 pub fn explain_hint(hint: Hint) -> Text {
   name = hint.plan.passengers[hint.who].species.commuter
   if not hint.was_seated { return "The conductor shows {name} to a seat." }
-  if hint.sent_back.is_empty() { return "The conductor asks {name} to move." }
   displaced = names(hint.sent_back.map(who => hint.plan.passengers[who]))
-  "The conductor moves {name}, and sends {displaced} back."
+  deed = if hint.sent_back.is_empty() {
+    "asks {name} to move"
+  } else {
+    "moves {name}, and sends {displaced} back"
+  }
+
+  if hint.is_sure {
+    "These seats can't work. The conductor {deed}."
+  } else {
+    "The conductor isn't sure about these seats, but {deed}."
+  }
 }
 
 // As in "Rex, Dot and Ken".

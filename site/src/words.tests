@@ -15,8 +15,11 @@ test "a clash names only the track that the two have in common" {
 
 test "a hint says whom it sent back" {
   plan = rex_dot_and_ken()
-  hint = Hint { who: 1, plan, goal: plan, was_seated: true, sent_back: [0, 2] }
-  expect explain_hint(hint) == "The conductor moves Dot, and sends Rex and Ken back."
+  hint = Hint { who: 1, plan, goal: plan, was_seated: true, sent_back: [0, 2], is_sure: true }
+  expect explain_hint(hint)
+    == "These seats can't work. The conductor moves Dot, and sends Rex and Ken back."
+  expect explain_hint(Hint { ..hint, is_sure: false })
+    == "The conductor isn't sure about these seats, but moves Dot, and sends Rex and Ken back."
 }
 
 test "every stop has a name, and every stretch of every day a headline" (day: Day) {

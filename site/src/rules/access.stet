@@ -34,7 +34,7 @@ pub fn aisle_along(plan: Plan, stretch: Int) -> Aisle {
 }
 
 // Whether this is a walk from a door that steps on nobody who's aboard along this stretch.
-spec fn is_open(plan: Plan, stretch: Int, walk: [Cell]) -> Bool {
+pub spec fn is_open(plan: Plan, stretch: Int, walk: [Cell]) -> Bool {
   is_walk(plan.car, [], walk) and every cell in walk {
     every other in plan.passengers { not (other.ride.covers(stretch) and other.cells().has(cell)) }
   }

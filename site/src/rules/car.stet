@@ -14,6 +14,8 @@ pub fn Car.has_floor(self, cell: Cell) -> Bool { @contains(cell) and not @ferns.
 pub fn Car.doormats(self) -> List<Cell> { @doors.map(x => Cell { x, y: @height - 1 }) }
 
 pub fn Car.floor(self) -> List<Cell> {
+  claim every cell: Cell { result.has(cell) == @has_floor(cell) }
+
   var cells = List<Cell>()
   for y in 0..@height {
     for x in 0..@width {

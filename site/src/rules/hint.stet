@@ -1,8 +1,8 @@
 // Hints. A puzzle has many solutions, so a hint heads for one that keeps the player's work if it
 // can.
-import ./access { can_work, is_a_solution, nobody_is_boxed_in }
+import ./access { can_work, finishes, is_a_solution }
 import ./plan { Plan, is_same_puzzle }
-import ./seats
+import ./search
 
 // `plan` has `who` in its new seat. `goal` is the solution that this is a step toward, which the
 // next hint starts from. A hint isn't sure if it couldn't tell whether the seats so far can work.
@@ -12,12 +12,13 @@ pub data Hint {
   goal: Plan,
   was_seated: Bool,
   sent_back: List<Size>,
-  is_sure: Bool = true,
+  is_sure: Bool,
 }
 
-// These limit how many seats a search tries, so that the page doesn't stall.
-const tries_as_it_is = 600
-const tries_without_one = 100
+// These limit how many seats a search tries, so that a hint comes within two seconds. Using them
+// all up takes about half a second on a desktop, which leaves room for a phone.
+const tries_as_it_is = 100_000
+const tries_without_one = 2_000
 
 pub spec fn solves(goal: Plan, plan: Plan) -> Bool {
   is_same_puzzle(goal, plan) and is_a_solution(goal)
@@ -76,19 +77,19 @@ pub fn next(plan: Plan, known: Plan) -> Hint? {
   }
 
   if access.is_solved(plan) { return none }
-  goal = choose_goal(plan, known)
-  if misplaced(plan, goal).first() is some(who) { return step_toward(plan, goal, who) }
+  (goal, is_sure) = choose_goal(plan, known)
+  if misplaced(plan, goal).first() is some(who) { return step_toward(plan, goal, who, is_sure) }
   prove every who in 0..plan.passengers.size { not is_misplaced(plan, goal, who) }
 
   // Somebody must be waiting, or else the plan would be solved.
   proof access.only_cells_matter(goal, plan)
-  step_toward(plan, goal, try bulkiest_waiting(plan))
+  step_toward(plan, goal, try bulkiest_waiting(plan), true)
 }
 
 // Gives one passenger the seat that it has in the goal, and sends back whoever is in its way.
-fn step_toward(plan: Plan, goal: Plan, who: Size) -> Hint {
+fn step_toward(plan: Plan, goal: Plan, who: Size, is_sure: Bool) -> Hint {
   require who < plan.passengers.size and who < goal.passengers.size
-  claim result.who == who and result.goal == goal
+  claim result.who == who and result.goal == goal and result.is_sure == is_sure
   claim if solves(goal, plan) { result.plan.passengers[who] == goal.passengers[who] }
   claim if solves(goal, plan) and plan.passengers[who] != goal.passengers[who] {
     is_truthful(result, plan)
@@ -108,21 +109,38 @@ fn step_toward(plan: Plan, goal: Plan, who: Size) -> Hint {
   }
 
   if settled.seat is some(seat) { _ = changed.seat(who, seat) }
-  Hint { who, plan: changed, goal, was_seated: plan.passengers[who].seat is not none, sent_back }
+  Hint {
+    who,
+    plan: changed,
+    goal,
+    was_seated: plan.passengers[who].seat is not none,
+    sent_back,
+    is_sure,
+  }
 }
 
 // It would rather move nobody, and then just one passenger, before it falls back on what it knows.
-fn choose_goal(plan: Plan, known: Plan) -> Plan {
-  claim if solves(known, plan) { solves(result, plan) }
-  claim if leads_to(plan, known) { result == known }
+// Returns the goal, and whether it could tell if the seats so far can work.
+fn choose_goal(plan: Plan, known: Plan) -> (Plan, Bool) {
+  claim if solves(known, plan) { solves(result.0, plan) }
+  claim if leads_to(plan, known) { result.0 == known }
+  claim if solves(known, plan) and result.1 and can_work(plan) { finishes(result.0, plan) }
 
-  suspects = misplaced(plan, known)
-  if suspects.is_empty() { return known }
-  if completed(plan, tries_as_it_is) is some(solution) { return solution }
-  for who in suspects {
+  if leads_to(plan, known) { return (known, true) }
+  match search.finish(plan, tries_as_it_is) {
+    :found(solution) => (solution, true)
+    :hopeless => (without_one(plan, known), true)
+    :gave_up => (without_one(plan, known), false)
+  }
+}
+
+fn without_one(plan: Plan, known: Plan) -> Plan {
+  claim if solves(known, plan) { solves(result, plan) }
+
+  for who in misplaced(plan, known) {
     var without = copy plan
     without.unseat(who)
-    if completed(without, tries_without_one) is some(solution) { return solution }
+    if search.finish(without, tries_without_one) is :found(solution) { return solution }
   }
 
   known
@@ -145,30 +163,4 @@ fn waiting(plan: Plan) -> List<Size> {
 
 fn bulkiest_waiting(plan: Plan) -> Size? {
   waiting(plan).max_by(who => plan.passengers[who].bulk())
-}
-
-fn completed(take plan: Plan, limit: Int) -> Plan? {
-  claim if result is some(solution) { solves(solution, old plan) }
-
-  var tries = limit
-  if access.is_passable(plan) and fill(edit plan, edit tries) { plan } else { none }
-}
-
-// Backtracks, always seating next whoever has the fewest choices.
-fn fill(edit plan: Plan, edit tries: Int) -> Bool {
-  proved require nobody_is_boxed_in(plan)
-  claim if result { solves(plan, old plan) } else { plan == old plan }
-
-  choices = waiting(plan).map(who => (who, seats.open_seats(plan, who)))
-  (who, open) = choices.min_by(it => it.1.size) else return true
-  for seat in seats.snuggest_first(plan, who, open) {
-    invariant plan == old plan
-
-    if tries == 0 { break }
-    tries -= 1
-    if seats.try_seat(edit plan, who, seat) and fill(edit plan, edit tries) { return true }
-    plan.unseat(who)
-  }
-
-  false
 }

@@ -1,5 +1,6 @@
 import random
 import ./samples { seat_at }
+import ./seats
 import ./service { Service, Train }
 import ./timetable { Timetable }
 
@@ -39,6 +40,41 @@ test "a hint keeps work that leads to a different solution" {
   expect misplaced(plan, timetable.solution) == [0]
   hint = next(plan, timetable.solution) else panic("there's a hint")
   expect hint.who != 0 and not hint.was_seated and hint.plan.passengers[0] == plan.passengers[0]
+}
+
+// What a hint does about each lawful first seat of each large commuter, on a service's first days.
+fn first_seats(service: Service, days: Int) -> Map<Text, Int> {
+  var tally = Map<Text, Int>()
+  for day in 1..=days {
+    timetable = Timetable(Train { service, day })
+    blank = timetable.blank()
+    for who in everyone(blank).filter(it => blank.passengers[it].bulk() >= 12) {
+      for seat in seats.open_seats(blank, who) {
+        var plan = copy blank
+        expect plan.seat(who, seat)
+        hint = next(plan, timetable.solution) else panic("there's a hint")
+        outcome = if not hint.is_sure {
+          "unsure"
+        } else if hint.was_seated {
+          "moved"
+        } else {
+          "kept"
+        }
+
+        tally.get_or_insert(outcome, 0) += 1
+      }
+    }
+  }
+
+  tally
+}
+
+// The numbers that can be finished were counted apart from this program.
+test "a hint keeps every good first seat on the two largest trains, and is sure of the bad ones" {
+  set_time_limit(300s)
+  (service, good) = each((Service.express, 2343), (Service.rush, 2310))
+  tally = first_seats(service, 60)
+  expect tally.get("kept") == good and not tally.has("unsure")
 }
 
 test "a hint moves someone who's sitting on the only doormat" {

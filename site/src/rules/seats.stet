@@ -1,24 +1,64 @@
-// Looks for good seats, for the generator and for hints. The search doesn't have to be trusted,
-// since `try_seat` decides whether a seat may be taken.
+// Looks for good seats, for the generator and for hints. The generator's search doesn't have to be
+// trusted, since `try_seat` decides whether a seat may be taken.
 import ./access { nobody_is_boxed_in, reaches_a_door }
 import ./grid { Cell, Facing }
 import ./passenger { Ride, Seat }
 import ./plan { Plan, is_moved }
+import ./species { Species }
 
 // The seats that are free for this passenger's whole ride. It has to be on the platform.
 pub fn open_seats(plan: Plan, who: Int) -> List<Seat> {
+  require 0 <= who < plan.passengers.size
+  spec hopeful = plan.passengers[who]
+  claim every seat: Seat {
+    if seat.cells(hopeful.species) returns cells {
+      if (every cell in cells { is_free(plan, hopeful.ride, cell) }) { result.has(seat) }
+    }
+  }
+
   passenger = plan.passengers[who]
   floor = free_floor(plan, passenger.ride)
   var seats = List<Seat>()
   for pivot in floor {
-    for facing in Facing.all {
+    invariant every seat: Seat {
+      if lies_on(floor, passenger.species, seat)
+          and floor.has(seat.pivot)
+          and not _rest.has(seat.pivot) {
+        seats.has(seat)
+      }
+    }
+
+    spec earlier = seats
+    for at, facing in Facing.all {
+      invariant every seat in earlier { seats.has(seat) }
+      invariant every done in Facing.all[..at] {
+        if lies_on(floor, passenger.species, Seat { pivot, facing: done }) {
+          seats.has(Seat { pivot, facing: done })
+        }
+      }
+
       fits = passenger.species.shape()
         .all(cell => floor.has(cell.facing(facing).shifted(pivot.x, pivot.y)))
+      prove if lies_on(floor, passenger.species, Seat { pivot, facing }) { fits }
       if fits { seats.push(Seat { pivot, facing }) }
     }
   }
 
+  prove every seat: Seat {
+    if lies_on(floor, passenger.species, seat) { floor.has(seat.pivot) }
+  }
+
   seats
+}
+
+// Nobody has this square of floor for any part of this ride.
+pub spec fn is_free(plan: Plan, ride: Ride, cell: Cell) -> Bool {
+  plan.car.has_floor(cell)
+    and every other in plan.passengers { not (other.ride.meets(ride) and other.cells().has(cell)) }
+}
+
+spec fn lies_on(floor: Set<Cell>, species: Species, seat: Seat) -> Bool {
+  seat.cells(species) returns _ and every cell in seat.cells(species) { floor.has(cell) }
 }
 
 // Puts first the seats that hug the walls and the neighbors, as those waste the least floor.
@@ -62,6 +102,10 @@ pub fn try_seat(edit plan: Plan, who: Int, seat: Seat) -> Bool {
 }
 
 fn free_floor(plan: Plan, ride: Ride) -> Set<Cell> {
+  claim every cell: Cell {
+    if is_free(plan, ride, cell) { result.has(cell) }
+  }
+
   taken = Set.of(plan.passengers.filter(it => it.ride.meets(ride)).flat_map(it => it.cells()))
   Set.of(plan.car.floor().filter(cell => not taken.has(cell)))
 }

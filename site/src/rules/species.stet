@@ -22,7 +22,11 @@ pub table Species    | commuter: Str | label: Str           | sketch: Str {
 const shapes: List<List<Cell>> = Species.all.map(species => read_sketch(species.sketch))
 
 // The cells that it covers when it faces east, with its pivot at the origin.
-pub fn Species.shape(self) -> [Cell] { shapes[Int(self)] }
+pub fn Species.shape(self) -> [Cell] {
+  claim result.has(Cell { x: 0, y: 0 })
+
+  shapes[Int(self)]
+}
 
 fn read_sketch(sketch: Str) -> List<Cell> {
   var cells = List<Cell>(), pivot = Cell { x: 0, y: 0 }

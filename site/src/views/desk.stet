@@ -43,7 +43,12 @@ view Tool(action: commands.Action, icon: icons.Drawing, label: Str, is_ready: Bo
   </button>
 }
 
-live told_hint: Hint? = if game.is_solved { none } else { game.fresh_hint }
+// A hint that solves the train is only explained if it moved somebody.
+live told_hint: Hint? = if game.is_solved and game.fresh_hint?.was_seated != true {
+  none
+} else {
+  game.fresh_hint
+}
 
 // Trouble on the stretch that's showing is told first, and all of it waits while a hint is
 // explained.
@@ -61,7 +66,10 @@ fn advise() -> Text {
     return words.explain_refusal(game.plan, hand.who, refusal)
   }
 
-  if @told_hint is some(hint) { return words.explain_hint(hint) }
+  if @told_hint is some(hint) {
+    return words.explain_hint(hint) + if game.is_solved { " Everyone fits now." } else { "" }
+  }
+
   if @nearest_blockage is some(blockage) { return words.explain_blockage(game.plan, blockage) }
   if game.is_solved {
     return "Everyone fits, and everyone can reach a door. All aboard!"

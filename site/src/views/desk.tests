@@ -103,7 +103,7 @@ test "each hint seats one commuter until the puzzle is solved, and can be undone
 test "a hint moves someone who's in a hopeless seat" {
   tab = open_tab("/")
   press_keys(tab, "n n n n up h")
-  expect notice(tab) == "The conductor asks Hank to move."
+  expect notice(tab) == "These seats can't work. The conductor asks Hank to move."
 }
 
 fn whereabouts(tab: BrowserTab, name: Str) -> Text { tab.name_of(css(".ride", showing: name)) }
@@ -136,6 +136,24 @@ test "a hint tells a bad seat from the good one beside it" {
   expect whereabouts(tab, "Terry").ends_with("column 1, row 2, facing east.")
 }
 
+test "a hint that can't tell in time says that it isn't sure" {
+  tab = open_with(
+    Train { service: :express, day: 474 },
+    :stegosaurus,
+    seat_at(1, 2, facing: :north),
+  )
+  tab.click("Hint")
+  expect notice(tab) == "The conductor isn't sure about these seats, but asks Stella to move."
+}
+
+test "a hint that solves the train by moving someone still says why" {
+  tab = open_tab("/")
+  press_keys(tab, "h h h h escape n n n n backspace n n n n r r r up h")
+  expect notice(tab)
+    == "These seats can't work. The conductor asks Hank to move. Everyone fits now."
+  expect tab.is_enabled("Depart")
+}
+
 test "a hint doesn't move someone out of the seat that the first hint gave" {
   tab = open_tab("/?train=express&day=7")
   press_keys(tab, "h left h ctrl+z ctrl+z")
@@ -156,7 +174,7 @@ test "the conductor speaks first of the trouble that's on the screen" {
 test "an old hint doesn't hide the trouble when its passenger is chosen again" {
   tab = open_tab("/")
   press_keys(tab, "n up right n up n n up h")
-  expect notice(tab) == "The conductor asks Terry to move."
+  expect notice(tab) == "These seats can't work. The conductor asks Terry to move."
   press_keys(tab, "escape n")
   expect notice(tab) == "Terry can't get on at Amber Gate, with no free floor to a door."
 }
@@ -170,7 +188,7 @@ test "the conductor tells of each hint when it's given, and never comes back to 
     for key in moves[rng.below(moves.size)].words() {
       before = notice(tab)
       tab.press(key)
-      is_of_a_hint = notice(tab).starts_with("The conductor")
+      is_of_a_hint = notice(tab).contains("The conductor")
       if key == "h" {
         expect is_of_a_hint or tab.is_enabled("Depart")
       } else {

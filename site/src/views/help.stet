@@ -27,7 +27,7 @@ pub view HelpButton() {
             "Anyone that it will meet elsewhere on its ride shows faintly."
           </p>
           <p>
-            "Every train can be solved. A hint seats one commuter, and keeps your work if it can see a way to."
+            "Every train can be solved. A hint seats one commuter. It moves someone only if your seats can't work, or if it says that it isn't sure."
           </p>
         </div>
         <shortcuts.Sheet commands={commands.all}/>
