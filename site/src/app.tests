@@ -101,6 +101,47 @@ test "saved seats that break the rules aren't restored" {
   expect seated(tab) == ["Terry", "Hank"]
 }
 
+const apology = "Some saved work couldn't be read, and has been lost."
+
+test "a train that this version doesn't know costs no other its work, and is mentioned once" {
+  tab = open_tab("/")
+  press_keys(tab, "h h h h d")
+  tab.click("Next train")
+  press_keys(tab, "h h")
+  record = tab.stored(:local, "dinosaur-commute") else panic("there's work")
+  tab.store(
+    :local,
+    "dinosaur-commute",
+    record.replace("early", "night"),
+    is_heard: each(false, true),
+  )
+  tab.visit("/?train=dawn&day=1")
+  expect seated(tab).size == 4 and tab.count(css(".departures a:first-child .finished")) == 1
+  expect tab.is_visible(apology)
+  tab.click(css(".departures a", showing: "Rush Hour"))
+  tab.press("h")
+  tab.reload()
+  expect seated(tab).size == 1 and not tab.is_visible(apology)
+  tab.click(css(".departures a", showing: "Dawn Shuttle"))
+  expect seated(tab).size == 4 and tab.count(css(".departures a:first-child .finished")) == 1
+  expect not tab.is_visible(apology)
+}
+
+test "a record that's all nonsense is mentioned, and saving starts afresh" {
+  tab = open_blank_tab()
+  tab.store(:local, "dinosaur-commute", each("oops", "", "null", "[1]", `{"drafts":7}`))
+  tab.visit("/")
+  expect tab.address() == "/?train=dawn&day=1" and seated(tab).is_empty()
+  expect tab.is_visible(apology)
+  tab.press("h")
+  tab.reload()
+  expect seated(tab) == ["Percy"] and not tab.is_visible(apology)
+}
+
+test "nothing is said to be lost when nothing was saved" {
+  expect not open_tab("/").is_visible(apology)
+}
+
 test "two tabs don't erase each other's trains" {
   (one, two) = (open_tab("/?train=dawn&day=1"), open_tab("/?train=early&day=1"))
   one.press("h")
