@@ -53,6 +53,9 @@ address names the puzzle, so a link shares it. The browser remembers each train'
 have the same train open show the same seats, and a move in one starts Undo afresh in the others. A tab
 that's playing the journey catches up when it goes back to the plan.
 
+A saved entry that can't be read costs only itself. The page says so once, when it next saves, and
+the old text is set aside under `dinosaur-commute.replaced`.
+
 ## The rules
 
 1. Two passengers may share a cell only if their rides have no stretch of track in common. One may
@@ -65,6 +68,7 @@ that's playing the journey catches up when it goes back to the plan.
 5. A train's puzzle for a given day never changes, since links and saved seats refer to it.
 6. The conductor never says that seats can't work when they can, and never moves anyone out of seats
    that can work without saying that it isn't sure.
+7. Trouble with one train's saved work never costs another's.
 
 The brief doesn't say who goes first when several use the same stop. Here nobody makes way: to board,
 a passenger has to get past everyone who rides its first stretch, and to leave, everyone who rides
@@ -117,7 +121,8 @@ a ride covers, and which cells are floor or are at a door. Those are only tested
 - Proved: when a tab that's planning takes up another's lawful seating, it gets it whole. If nothing is
   saved, it keeps its own.
 - Only tested: writing the seats to the browser's storage, finding the right train's there, and that a
-  tab takes them up before each move.
+  tab takes them up before each move. So is reading a damaged record, with junk spliced into each place
+  in one train's entries.
 
 **Hints** ([hint.stet](site/src/rules/hint.stet), [search.stet](site/src/rules/search.stet),
 [attempt.stet](site/src/state/attempt.stet))
@@ -166,6 +171,7 @@ All that the page draws and says, the mouse, touch and keys, and the layout on a
 A train's puzzle comes from its name and its day alone, so a change to the generator changes what old
 links and saved seats refer to. If published.tests fails, undo the change, and leave the test as it is.
 
-Of Stet's own parts, it uses the look, icons, widgets/dialog, widgets/shortcuts, extra/gestures and
-extra/undo. It leaves extra/data_table, since the timetable is a chart of bars with no columns to sort
-or filter, and widgets/toasts, since the conductor's words have to stay for as long as they're true.
+Of Stet's own parts, it uses the look, icons, widgets/dialog, widgets/shortcuts, widgets/toasts,
+extra/gestures and extra/undo. The conductor's words aren't toasts, since they have to stay for as long
+as they're true. It leaves extra/data_table, since the timetable is a chart of bars with no columns to
+sort or filter.

@@ -1,5 +1,6 @@
 // A puzzle about fitting dinosaurs into a train car, as they get on and off along the line.
 import router
+import widgets/toasts
 import ./state/address
 import ./state/commands
 import ./state/diary
@@ -36,5 +37,6 @@ view Page() {
       }
       <Timetable/>
     </main>
+    <toasts.ToastList/>
   </div>
 }

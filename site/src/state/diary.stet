@@ -1,18 +1,57 @@
 // What the browser remembers between visits.
 import json { Json }
 import storage
+import widgets/toasts
 import ../rules/passenger { Seat }
 import ../rules/service { Service, Train }
 import ./attempt { Attempt }
+import ./salvage
 
 // Only the seats are kept, since a train's timetable can be made again.
 data Draft { train: Train, seats: List<Seat?> }
+Draft is Json
 
-// `visited` has the latest train of each service, with the latest of all at the end.
-data Diary { visited: List<Train> = [], drafts: List<Draft> = [], finished: List<Train> = [] }
+// `visited` has the latest train of each service, with the latest of all at the end. `is_salvaged`
+// is true from when some of the record can't be read until it's saved again.
+data Diary {
+  visited: List<Train> = [],
+  drafts: List<Draft> = [],
+  finished: List<Train> = [],
+  is_salvaged: Bool = false,
+}
+
 Diary is Json
 
-live saved = storage.slot("dinosaur-commute", Diary {})
+live saved = storage.slot("dinosaur-commute", Diary {}, from_text: read)
+
+const lists: List<Text> = ["visited", "drafts", "finished"]
+
+// An entry that can't be read costs only itself.
+fn read(record: Str) -> Diary? {
+  json.try_decode<Diary>(record) else Diary {
+    visited: salvage.entries<Train>(record, "visited", lists),
+    drafts: salvage.entries<Draft>(record, "drafts", lists),
+    finished: salvage.entries<Train>(record, "finished", lists),
+    is_salvaged: true,
+  }
+}
+
+// Saving drops whatever couldn't be read, so the tab that does it is the one to say so. Each visit
+// is saved, so that's usually as the page opens.
+fn write(make_change: pure fn(edit Diary)) {
+  has_lost_work = @saved.change(diary => {
+    make_change(edit diary)
+    replace(edit diary.is_salvaged, false)
+  })
+
+  if has_lost_work {
+    toasts.show(
+      "Some saved work couldn't be read, and has been lost.",
+      kind: :warning,
+      duration: 0s,
+    )
+  }
+}
 
 pub live last_train = @saved.value.visited.last() else Train { service: :dawn, day: 1 }
 pub live finished = @saved.value.finished
@@ -22,18 +61,18 @@ pub fn latest(service: Service) -> Train {
 }
 
 pub fn note_visit(train: Train) {
-  @saved.change(diary => {
+  write(diary => {
     diary.visited.retain(it => it.service != train.service)
     diary.visited.push(train)
   })
 }
 
 pub fn note_finish(train: Train) {
-  @saved.change(diary => if not diary.finished.has(train) { diary.finished.push(train) })
+  write(diary => if not diary.finished.has(train) { diary.finished.push(train) })
 }
 
 pub fn save(attempt: Attempt) {
-  @saved.change(diary => {
+  write(diary => {
     diary.drafts.retain(it => it.train != attempt.train)
     diary.drafts.push(Draft { train: attempt.train, seats: attempt.plan.seats() })
   })

@@ -1,5 +1,5 @@
 import random { Rng }
-import test_tabs { css, open_blank_tab }
+import test_tabs { css, open_blank_tab, open_tab }
 import ../rules/timetable { Timetable }
 
 const trains: List<Train> =
@@ -24,17 +24,18 @@ fn record_with(spoiled: Int, spoil: fn(Str) -> Text) -> Text {
   "\{\"visited\":[{lists[0]}],\"drafts\":[{lists[1]}],\"finished\":[{lists[2]}]}"
 }
 
-fn spoil_at_random(entry: Str, edit rng: Rng) -> Text {
-  from = rng.below(entry.size)
-  to = min(entry.size, from + rng.below(8))
-  "{entry.first_bytes(from)}{junk[rng.below(junk.size)]}{entry.bytes[to..].utf8_lossy()}"
+fn splice(entry: Str, at: Int, length: Int, piece: Str) -> Text {
+  "{entry[..at]}{piece}{entry[min(entry.size, at + length)..]}"
 }
 
-test "however one train's entries are spoiled, the others keep their days, seats and ticks" (
-  seed: Int,
-) with test_tabs {
+fn spoil_at_random(entry: Str, edit rng: Rng) -> Text {
+  splice(entry, rng.below(entry.size), rng.below(8), junk[rng.below(junk.size)])
+}
+
+test "however one train's entries are spoiled, the others keep their days, seats and ticks"
+    with test_tabs {
   set_time_limit(120s)
-  var rng = random.new(seed)
+  var rng = random.new(each(0..8))
   spoiled = rng.below(trains.size)
   tab = open_blank_tab()
   tab.store(
@@ -52,4 +53,42 @@ test "however one train's entries are spoiled, the others keep their days, seats
     expect tab.texts(css(".day")) == ["Day 2"] and tab.count(css(".day .finished")) == 1
     expect tab.count(css(".ride.seated")) == train.service.commuters
   }
+}
+
+test "that's so for each piece of junk in each place" {
+  set_time_limit(120s)
+  (spoiled, piece) = (each(0..trains.size), each(junk))
+  sound = read(record_with(spoiled, entry => entry)) else panic("any text is read")
+  expect sound.drafts.size == 3 and not sound.is_salvaged
+  others = trains.filter(it => it != trains[spoiled])
+  for at in 0..drafts[spoiled].size {
+    diary = read(record_with(spoiled, entry => splice(entry, at % entry.size, 1, piece)))
+      else panic("any text is read")
+    expect diary.visited.filter(it => it.service != trains[spoiled].service) == others
+    expect diary.finished.filter(it => it.service != trains[spoiled].service) == others
+    expect sound.drafts.all(it => it.train == trains[spoiled] or diary.drafts.has(it))
+    if diary.drafts.size < 3 { expect diary.is_salvaged }
+  }
+}
+
+test "a record that's cut short keeps what came before the cut" {
+  record = record_with(0, entry => entry)
+  diary = read(record.first_bytes(record.size - 5)) else panic("any text is read")
+  expect diary.drafts.size == 3 and diary.finished == trains[..2] and diary.is_salvaged
+}
+
+test "another version's lists aren't taken for this one's" {
+  diary = read(`{"finished":[{"service":"night","day":1}],"starred":[{"service":"dawn","day":1}]}`)
+  expect diary == Diary { is_salvaged: true }
+}
+
+test "of two tabs, only the one that saves over the damage mentions it" with test_tabs {
+  (tab, other) = (open_tab("/"), open_tab("/"))
+  tab.press("h")
+  record = tab.stored(:local, "dinosaur-commute") else panic("there's work")
+  tab.store(:local, "dinosaur-commute", record.replace(`"finished":[`, `"finished":[7`))
+  tab.press("h")
+  other.press("h")
+  expect tab.count(css(".toast")) == 1 and other.count(css(".toast")) == 0
+  expect tab.count(css(".ride.seated")) == 3
 }
