@@ -11,25 +11,6 @@ only been tried in Chromium.
     stet test           # the page tests need Node 22.15 or later, and Chromium
     stet prove
 
-## Questions for the owner
-
-1. **Should commuters who use the same stop take turns?** Today nobody makes way (see the rules below).
-   So a seating is refused even if it would work with the far commuter boarding first. Taking turns
-   would allow more solutions, but the lit floor would no longer tell the whole story.
-2. **Should a hint say when it has given up?** If its short search can't finish the player's seating,
-   it moves someone, just as if the seat were wrong. On the two largest trains that happens to one or
-   two in a hundred seatings that could be finished. It could search for longer, or say that it's unsure.
-3. **Should Undo outlast a visit?** Only the seats are saved. So Clear, which doesn't ask first, is
-   final once the player reloads or opens another train. It could ask, or the history could be saved.
-4. **Is one saved record for all trains safe enough?** If any part of it can't be read, every train
-   starts empty without a word, and the old text is set aside under `dinosaur-commute.unread`. This
-   version never writes such a part, but adding a service and then rolling back would. A browser that's
-   killed may also lose its last minute of moves. `storage.records` would mend both, but what people
-   have saved would have to be moved over.
-5. **Is a rare, lesser puzzle acceptable?** The generator gives up after 200 tries, and that day may
-   then have fewer commuters. It can still be solved. No such day is known, and they're estimated at
-   under one Express day in ten million. Trying for longer would change them, against the fifth rule.
-
 ## Playing
 
 - **Drag** a commuter from the platform into the car, or tap it and then tap the floor.
@@ -77,6 +58,14 @@ its last. That's the strict reading, and it means that one floor plan for each s
 A seat that breaks the first rule is never taken. The passenger is held over it, with the trouble
 marked in red, until it's moved or let go. The second rule may be broken while planning, but the
 train won't leave until it's mended.
+
+## Limits
+
+- Undo lasts for one visit, and Clear doesn't ask. So Clear is final after a reload or a change of train.
+- A browser that's killed may lose its last minute of moves. If two tabs save within a few
+  milliseconds, one move may be lost.
+- The generator gives up after 200 tries, and that day may then have fewer commuters. It can still be
+  solved. No such day is known, and they're estimated at under one Express day in ten million.
 
 ## What's proved, and what's only tested
 
