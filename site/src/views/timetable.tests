@@ -1,4 +1,4 @@
-import test_tabs { css, open_tab }
+import test_tabs { BrowserTab, css, open_tab }
 import ../player { presence, press_keys }
 
 with test_tabs
@@ -15,6 +15,18 @@ test "scrubbing shows who is aboard along each stretch" {
   expect presence(tab, "pteranodon") == "elsewhere"
   press_keys(tab, "] [ [")
   expect tab.value(slider) == "0" and presence(tab, "pteranodon") == "aboard"
+}
+
+fn headcount(tab: BrowserTab) -> Text { tab.texts(css(".timetable > header p")).join("") }
+
+test "the count is of the whole train, on either stretch" {
+  tab = open_tab("/")
+  expect headcount(tab) == "0 of 4 seated"
+  press_keys(tab, "h h h")
+  for stretch in 0..2 {
+    tab.type(slider, "{stretch}")
+    expect headcount(tab) == "3 of 4 seated"
+  }
 }
 
 test "each thumbnail has just those who ride its stretch" {
