@@ -1,5 +1,6 @@
 import test_tabs { BrowserTab, css, open_tab }
 import ../player { presence, press_keys }
+import ../rules/service { Service }
 
 with test_tabs
 
@@ -26,6 +27,20 @@ test "the count is of the whole train, on either stretch" {
   for stretch in 0..2 {
     tab.type(slider, "{stretch}")
     expect headcount(tab) == "3 of 4 seated"
+  }
+}
+
+test "the count agrees with the platform, on every stretch of every train" {
+  set_time_limit(120s)
+  service = each(Service.all)
+  tab = open_tab("/?train={service.name}&day=37")
+  for keys in ["", "h h h", "h h", "backspace", "h ".repeat(8), "d"] {
+    press_keys(tab, keys)
+    for stretch in 0..service.stretches() {
+      tab.type(slider, "{stretch}")
+      waiting = tab.count(css(".figure[data-presence=waiting]"))
+      expect headcount(tab) == "{service.commuters - waiting} of {service.commuters} seated"
+    }
   }
 }
 
