@@ -16,7 +16,7 @@ only been tried in Chromium.
 - **Drag** a commuter from the platform into the car, or tap it and then tap the floor.
 - **Turn** it with a second tap, a right click or R. During a drag, a second finger turns it too.
 - **Scrub** along the line above the timetable to see who is aboard when. The floor that leads to a
-  door is lit.
+  door is lit. The count of those seated is of the whole train.
 - **Depart** once everyone has a seat and nobody is boxed in.
 
 It can all be done from the keyboard, and the question mark lists the keys.

@@ -12,13 +12,12 @@ import ./scene { Alarm }
 
 pub view Timetable() {
   live service = game.train.service
-  live aboard = game.preview.passengers.count(it => it.is_aboard(game.stretch))
-  live riding = game.plan.passengers.count(it => it.ride.covers(game.stretch))
+  live seated = game.preview.passengers.count(it => it.seat is not none)
 
   <section class="timetable" aria-label="Timetable">
     <header>
       <h2>{words.stretch_name(game.stretch)}</h2>
-      <p>"{@aboard} of {@riding} seated"</p>
+      <p>"{@seated} of {game.plan.passengers.size} seated"</p>
     </header>
     <div class="chart" style.--stretches={@service.stretches()} style.--shown={game.stretch}>
       <div class="band"></div>

@@ -9,10 +9,10 @@ const slider = "Stretch of the line"
 test "scrubbing shows who is aboard along each stretch" {
   tab = open_tab("/")
   press_keys(tab, "n up left left escape")
-  expect tab.texts(css(".timetable > header > *")) == ["Amber Gate to Basalt Bay", "1 of 3 seated"]
+  expect tab.texts(css(".timetable > header > *")) == ["Amber Gate to Basalt Bay", "1 of 4 seated"]
   expect presence(tab, "pteranodon") == "aboard"
   tab.type(slider, "1")
-  expect tab.texts(css(".timetable > header > *")) == ["Basalt Bay to Cycad Cross", "0 of 2 seated"]
+  expect tab.texts(css(".timetable > header > *")) == ["Basalt Bay to Cycad Cross", "1 of 4 seated"]
   expect presence(tab, "pteranodon") == "elsewhere"
   press_keys(tab, "] [ [")
   expect tab.value(slider) == "0" and presence(tab, "pteranodon") == "aboard"
