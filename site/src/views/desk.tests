@@ -1,6 +1,6 @@
 import random
 import test_tabs { BrowserTab, css, open_tab }
-import ../player { drawn_at, notice, open_with, presence, press_keys }
+import ../player { drag_from_slot, drawn_at, notice, open_with, presence, press_keys }
 import ../rules/samples { seat_at }
 import ../rules/service { Service, Train }
 
@@ -50,6 +50,18 @@ test "someone who's boxed in on another stretch is reported, and Show me goes th
   expect tab.texts(css(".ride.blocked")) == ["Percy", "Hank"]
   tab.click("Show me")
   expect tab.count(css("#scene .alarm")) == 2 and lights(tab) == "..... ..... ....."
+}
+
+test "the conductor says who is in the doorway" {
+  tab = open_with(Train { service: :dawn, day: 1 }, :velociraptor, seat_at(2, 2))
+  expect notice(tab)
+    == "Val can't get on at Amber Gate, with no free floor to a door. Val is in the doorway."
+}
+
+test "it says so of someone who's only being dragged over it" {
+  tab = open_tab("/")
+  drag_from_slot(tab, 1, 250.0, 150.0)
+  expect notice(tab).ends_with("Val is in the doorway.")
 }
 
 test "the buttons turn and send back whoever is chosen" {
