@@ -1,6 +1,9 @@
+import random
 import ./rules/car { Car }
-import ./rules/samples { commuter }
+import ./rules/samples { commuter, seat_at }
+import ./rules/seats
 import ./rules/service { Day }
+import ./rules/timetable { Timetable }
 
 fn rex_dot_and_ken() -> Plan {
   Plan(Car { width: 8, height: 4, doors: [2] }, [
@@ -20,6 +23,49 @@ test "a hint says whom it sent back" {
     == "These seats can't work. The conductor moves Dot, and sends Rex and Ken back."
   expect explain_hint(Hint { ..hint, is_sure: false })
     == "The conductor isn't sure about these seats, but moves Dot, and sends Rex and Ken back."
+}
+
+test "two doorways may be filled by one commuter, or by two" {
+  var plan = Plan(Car { width: 6, height: 4, doors: [1, 4] }, [
+    commuter(:stegosaurus, 0, 1), commuter(:compsognathus, 0, 1),
+  ])
+
+  blockage = Blockage { who: 0, errand: :leaving }
+  trouble = "Stella can't get off at Basalt Bay, with no free floor to a door."
+  expect plan.seat(0, seat_at(2, 3))
+  expect explain_blockage(plan, blockage) == "{trouble} Stella is in the doorways."
+  expect plan.seat(0, seat_at(1, 3)) and plan.seat(1, seat_at(4, 3))
+  expect explain_blockage(plan, blockage) == "{trouble} Stella and Pip are in the doorways."
+}
+
+test "whenever no floor is lit, and only then, those at the doors are named" {
+  set_time_limit(120s)
+  blank = Timetable(Train { service: each(Service.all), day: 3 }).blank()
+  var rng = random.new(1), seen = Set<Bool>()
+  for _ in 0..50 {
+    var plan = copy blank
+    for who in 0..plan.passengers.size {
+      if rng.choice(seats.open_seats(plan, who)) is some(seat) { expect plan.seat(who, seat) }
+    }
+
+    for blockage in access.blockages(plan) {
+      stretch = blockage.errand.stretch(plan.passengers[blockage.who].ride)
+      aisle = access.aisle_along(plan, stretch)
+      is_dark = not plan.car.floor().any(cell => aisle.has(cell))
+      addition = explain_blockage(plan, blockage).cut('.').1 else panic("it's a sentence")
+      expect addition.is_empty() != is_dark
+      for passenger in plan.passengers {
+        is_at_a_door =
+          passenger.cells().any(it => it.y == plan.car.height - 1 and plan.car.doors.has(it.x))
+        expect addition.contains(passenger.species.commuter)
+          == (is_dark and is_at_a_door and passenger.is_aboard(stretch))
+      }
+
+      seen.add(is_dark)
+    }
+  }
+
+  expect seen.size == 2
 }
 
 test "every stop has a name, and every stretch of every day a headline" (day: Day) {
