@@ -57,7 +57,8 @@ its last. That's the strict reading, and it means that one floor plan for each s
 
 A seat that breaks the first rule is never taken. The passenger is held over it, with the trouble
 marked in red, until it's moved or let go. The second rule may be broken while planning, but the
-train won't leave until it's mended.
+train won't leave until it's mended. If every door's square is sat on where someone is boxed in, the
+conductor says who is in the doorways.
 
 ## Limits
 

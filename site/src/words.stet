@@ -47,7 +47,12 @@ pub fn explain_blockage(plan: Plan, blockage: Blockage) -> Text {
   passenger = plan.passengers[blockage.who]
   way = if blockage.errand == :boarding { "on" } else { "off" }
   stop = station(blockage.errand.stop(passenger.ride))
-  "{passenger.species.commuter} can't get {way} at {stop}, with no free floor to a door."
+  trouble = "{passenger.species.commuter} can't get {way} at {stop}, with no free floor to a door."
+  culprits = access.in_the_doorways(plan, blockage.errand.stretch(passenger.ride))
+  if culprits.is_empty() { return trouble }
+  verb = if culprits.size == 1 { "is" } else { "are" }
+  place = if plan.car.doors.size == 1 { "doorway" } else { "doorways" }
+  "{trouble} {names(culprits)} {verb} in the {place}."
 }
 
 pub fn explain_hint(hint: Hint) -> Text {

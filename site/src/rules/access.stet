@@ -95,6 +95,13 @@ fn is_blocked(plan: Plan, passenger: Passenger, errand: Errand) -> Bool {
   passenger.seat is not none and way_to(plan, passenger, errand) is none
 }
 
+// Those who sit just inside the doors along this stretch, or nobody if any door is clear.
+pub fn in_the_doorways(plan: Plan, stretch: Int) -> List<Passenger> {
+  (mats, taken) = (plan.car.doormats(), plan.taken(stretch))
+  if not mats.all(mat => taken.has(mat)) { return [] }
+  plan.passengers.filter(it => it.ride.covers(stretch) and it.cells().any(cell => mats.has(cell)))
+}
+
 // Everyone has a seat, and can get on and off. Every Plan keeps the first rule already.
 pub spec fn is_a_solution(plan: Plan) -> Bool {
   every passenger in plan.passengers {

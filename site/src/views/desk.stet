@@ -70,7 +70,7 @@ fn advise() -> Text {
     return words.explain_hint(hint) + if game.is_solved { " Everyone fits now." } else { "" }
   }
 
-  if @nearest_blockage is some(blockage) { return words.explain_blockage(game.plan, blockage) }
+  if @nearest_blockage is some(blockage) { return words.explain_blockage(game.preview, blockage) }
   if game.is_solved {
     return "Everyone fits, and everyone can reach a door. All aboard!"
   }

@@ -43,7 +43,8 @@ test "only the floor that leads to a door is lit" {
 test "someone who's boxed in on another stretch is reported, and Show me goes there" {
   tab = open_tab("/")
   press_keys(tab, "n n n up up right n up escape [")
-  expect notice(tab) == "Percy can't get off at Cycad Cross, with no free floor to a door."
+  expect notice(tab)
+    == "Percy can't get off at Cycad Cross, with no free floor to a door. Hank is in the doorway."
   expect tab.count(css("#scene .alarm")) == 0
   expect tab.count(css(".thumbnail .alarm")) == 1
   expect tab.count(css(".thumbnail:nth-child(2) .alarm")) == 1
@@ -177,9 +178,11 @@ test "a hint doesn't move someone out of the seat that the first hint gave" {
 test "the conductor speaks first of the trouble that's on the screen" {
   tab = open_tab("/")
   press_keys(tab, "n n n up escape")
-  expect notice(tab) == "Percy can't get on at Amber Gate, with no free floor to a door."
+  expect notice(tab)
+    == "Percy can't get on at Amber Gate, with no free floor to a door. Percy is in the doorway."
   tab.press("]")
-  expect notice(tab) == "Percy can't get off at Cycad Cross, with no free floor to a door."
+  expect notice(tab)
+    == "Percy can't get off at Cycad Cross, with no free floor to a door. Percy is in the doorway."
   expect tab.count("Show me") == 0
 }
 
@@ -188,7 +191,8 @@ test "an old hint doesn't hide the trouble when its passenger is chosen again" {
   press_keys(tab, "n up right n up n n up h")
   expect notice(tab) == "These seats can't work. The conductor asks Terry to move."
   press_keys(tab, "escape n")
-  expect notice(tab) == "Terry can't get on at Amber Gate, with no free floor to a door."
+  expect notice(tab)
+    == "Terry can't get on at Amber Gate, with no free floor to a door. Val is in the doorway."
 }
 
 test "the conductor tells of each hint when it's given, and never comes back to it" {
