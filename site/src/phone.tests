@@ -1,25 +1,95 @@
-import test_tabs { BrowserTab, css, open_tab }
-import ./player { presence }
+import test_tabs { BoundingBox, BrowserTab, css, open_tab, wait }
+import ./player { notice, open_seated, presence, press_keys }
+import ./rules/samples { seat_at }
+import ./rules/service { Service, Train }
+import ./rules/timetable { Timetable }
 
 with test_tabs
 
-// Expects that every match is wholly in the window, which hasn't been scrolled.
-fn expect_on_screen(tab: BrowserTab, part: Str, size: (Int, Int)) {
-  for box in tab.bounding_boxes(css(part)) {
-    expect box.x >= 0.0 and box.x + box.width <= F64(size.0)
-    expect box.y >= 0.0 and box.y + box.height <= F64(size.1)
+const on_its_side = [(844, 390), (667, 375)]
+
+fn holds(outer: BoundingBox, box: BoundingBox) -> Bool {
+  outer.x <= box.x
+    and box.x + box.width <= outer.x + outer.width + 0.5
+    and outer.y <= box.y
+    and box.y + box.height <= outer.y + outer.height + 0.5
+}
+
+// Each of the page's areas is in the window, has room for these parts of it, and covers no other.
+fn expect_all_to_show(tab: BrowserTab, size: (Int, Int), in_the_stage: [Str]) {
+  window = BoundingBox { x: 0.0, y: 0.0, width: F64(size.0), height: F64(size.1) }
+  areas = [
+    (".masthead", ".masthead :is(h1, a, button)"),
+    (".stage", in_the_stage.join(", ")),
+    (".desk", ".notice p, .desk :is(button, a)"),
+    (".timetable", ".timetable > header > *, .line-map, .stops li > *"),
+  ]
+
+  expect holds(window, tab.bounding_box(css(".page")))
+  var earlier = List<BoundingBox>()
+  for (area, parts) in areas {
+    box = tab.bounding_box(css(area))
+    expect holds(window, box) and not earlier.any(it => it.overlaps(box))
+    expect tab.bounding_boxes(css(parts)).all(it => holds(box, it))
+    earlier.push(box)
   }
+
+  expect tab.bounding_boxes(css(".tile")).all(it => it.width >= 28.0)
 }
 
 test "on a phone that's on its side, the Express shows whole, and Terry can be dragged aboard" {
-  size = each((844, 390), (667, 375))
+  size = each(on_its_side)
   tab = open_tab("/?train=express&day=37")
   tab.resize(size.0, size.1)
   expect tab.count(css(".ticket")) == 12
-  for part in ["#scene .floor", ".ticket", ".notice p", ".line-map", ".tools > *"] {
-    expect_on_screen(tab, part, size)
-  }
-
+  expect_all_to_show(tab, size, [".floor", ".ticket"])
   tab.drag(css(".slot.coat-pteranodon .patch"), css("#scene .floor"))
   expect presence(tab, "pteranodon") == "aboard"
+}
+
+test "so does every train, while planning, during the journey and at its end" {
+  set_time_limit(120s)
+  (size, service) = (each(on_its_side), each(Service.all))
+  tab = open_tab("/?train={service.name}&day=365")
+  tab.set_frame_rate(2)
+  tab.resize(size.0, size.1)
+  expect_all_to_show(tab, size, [".floor", ".door", ".ticket", ".figure"])
+  press_keys(tab, "h ".repeat(service.commuters) + "d")
+  wait(1s)
+  expect_all_to_show(tab, size, [".floor", ".actor[data-doing=boarding]"])
+  tab.click("Skip to the end")
+  wait(2s)
+  expect tab.is_visible("Everyone gets to work")
+  expect_all_to_show(tab, size, [".floor", ".ending"])
+}
+
+test "the line stays in sight when the rides are scrolled to the last" {
+  size = each(on_its_side)
+  tab = open_tab("/?train=express&day=37")
+  tab.resize(size.0, size.1)
+  tab.click(css(".rides li:last-child .ride"))
+  expect holds(tab.bounding_box(css(".timetable")), tab.bounding_box(css(".rides li:last-child")))
+  expect_all_to_show(tab, size, [".floor"])
+}
+
+test "the conductor's longest words have room, and don't move the scene, on any screen" {
+  set_time_limit(120s)
+  train = Train { service: :express, day: 7 }
+  seats = Timetable(train).solution.passengers.map(it => match it.species {
+    :stegosaurus => some(seat_at(2, 2, facing: :west))
+    :brachiosaurus => some(seat_at(4, 1, facing: :south))
+    else => none
+  })
+
+  tab = open_seated(train, seats)
+  for (width, height) in [(844, 390), (667, 375), (360, 800), (390, 800), (833, 600), (1280, 800)] {
+    tab.resize(width, height)
+    expect notice(tab).size > 100 and tab.is_visible("Show me")
+    (words, stage) = (tab.bounding_box(css(".notice p")), tab.bounding_box(css(".stage")))
+    expect holds(tab.bounding_box(css(".desk")), words)
+    expect not words.overlaps(tab.bounding_box(css(".tools")))
+    tab.click("Clear")
+    expect tab.bounding_box(css(".stage")) == stage
+    tab.click("Undo")
+  }
 }

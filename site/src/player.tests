@@ -65,17 +65,17 @@ pub fn drag_from_slot(tab: BrowserTab, who: Int, x: F64, y: F64) {
   tab.point_at(css("#scene"), x, y)
 }
 
+pub fn open_seated(train: Train, seats: [Seat?]) -> BrowserTab {
+  tab = open_blank_tab()
+  tab.store(:local, "dinosaur-commute", json.fill(`{"drafts":[{"train":?,"seats":?}]}`, train, seats.map(it => it)))
+  tab.visit("/?train={train.service.name}&day={train.day}")
+  expect tab.count(css(".ride.seated")) == seats.count(it => it is not none)
+  tab
+}
+
 // Opens a train on which just one commuter has sat down.
 pub fn open_with(train: Train, species: Species, seat: Seat) -> BrowserTab {
-  plan = Timetable(train).blank()
-  seats = plan.passengers.map(it => if it.species == species { some(seat) } else { none })
-  tab = open_blank_tab()
-  tab.store(
-    :local,
-    "dinosaur-commute",
-    json.fill(`{"drafts":[{"train":?,"seats":?}]}`, train, seats),
-  )
-  tab.visit("/?train={train.service.name}&day={train.day}")
-  expect tab.texts(css(".ride.seated")) == [species.commuter]
-  tab
+  passengers = Timetable(train).solution.passengers
+  expect passengers.any(it => it.species == species)
+  open_seated(train, passengers.map(it => if it.species == species { some(seat) } else { none }))
 }
