@@ -29,6 +29,9 @@ it isn't sure. That may happen for at most one in a hundred first seats of the E
 seats and not time, so every device gives the same hint. The longest takes about half a second on a
 desktop, so a device that's over four times slower may need more than two.
 
+On a phone that's on its side, the scene and the controls show at once, with floor squares at least 28
+pixels wide from 667 by 375 up. Only the list of rides scrolls, and the rules are left to the help.
+
 There are five trains, with 4 to 12 commuters, and each has a new puzzle for every numbered day. The
 address names the puzzle, so a link shares it. The browser remembers each train's seats. Tabs that
 have the same train open show the same seats, and a move in one starts Undo afresh in the others. A tab

@@ -8,6 +8,7 @@
 @import "./css/journey.css";
 @import "./css/help.css";
 @import "./css/narrow.css";
+@import "./css/sideways.css";
 
 @palette { color: #1f6f5c; gray: warm }
 

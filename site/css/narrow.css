@@ -5,6 +5,10 @@
   .departures small { display: none }
   .departures a { padding-block: 0.4rem }
 
+  .notice.wordy { gap: 0.4rem; font-size: 0.75rem }
+  .notice.wordy p { line-height: 1.15 }
+  .notice.wordy button { width: min-content; height: auto; padding: 0.2rem 0.4rem; line-height: 1.1; white-space: normal }
+
   /* The buttons keep their names for screen readers. */
   .tools .ghost span { position: absolute; width: 1px; height: 1px; overflow: hidden; clip-path: inset(50%) }
 }

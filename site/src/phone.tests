@@ -43,7 +43,10 @@ test "on a phone that's on its side, the Express shows whole, and Terry can be d
   tab.resize(size.0, size.1)
   expect tab.count(css(".ticket")) == 12
   expect_all_to_show(tab, size, [".floor", ".ticket"])
-  tab.drag(css(".slot.coat-pteranodon .patch"), css("#scene .floor"))
+  tab.hover(css(".slot.coat-pteranodon .patch"))
+  tab.pointer_down()
+  tab.point_at(css("#scene"), 50.0, 100.0)
+  tab.pointer_up()
   expect presence(tab, "pteranodon") == "aboard"
 }
 
