@@ -67,7 +67,11 @@ pub fn drag_from_slot(tab: BrowserTab, who: Int, x: F64, y: F64) {
 
 pub fn open_seated(train: Train, seats: [Seat?]) -> BrowserTab {
   tab = open_blank_tab()
-  tab.store(:local, "dinosaur-commute", json.fill(`{"drafts":[{"train":?,"seats":?}]}`, train, seats.map(it => it)))
+  tab.store(
+    :local,
+    "dinosaur-commute",
+    json.fill(`{"drafts":[{"train":?,"seats":?}]}`, train, seats.map(it => it)),
+  )
   tab.visit("/?train={train.service.name}&day={train.day}")
   expect tab.count(css(".ride.seated")) == seats.count(it => it is not none)
   tab

@@ -31,6 +31,8 @@ pub fn finish(plan: Plan, tries: Int) -> Outcome<Plan> {
   }
 
   riders = List.filled_by(plan.passengers.size, who => rider_for(plan, who))
+
+  // No solution has been ruled out at the start.
   prove every goal: Plan {
     if finishes(goal, plan) { allows(room, riders, goal) }
   }
@@ -121,12 +123,13 @@ fn seated_on(plan: Plan, bodies: [Squares]) -> Plan {
       who => options(plan, who).first_where(it => body(it) == bodies[who])?.seat,
     )
   )
-  is_kept = List
-    .filled_by(plan.passengers.size, who => who)
-    .all(
-      who => plan.passengers[who].seat is none or plan.passengers[who] == solution.passengers[who]
-    )
-  if not (is_kept and access.is_solved(solution)) { panic("the search keeps the rules") }
+  for who, passenger in plan.passengers {
+    if passenger.seat is not none and passenger != solution.passengers[who] {
+      panic("the search moves nobody")
+    }
+  }
+
+  if not access.is_solved(solution) { panic("the search keeps the rules") }
   solution
 }
 
@@ -187,6 +190,8 @@ fn narrowed(room: Room, riders: [Rider], who: Size, choice: Squares) -> List<Rid
   List.filled_by(seated.size, whom => trimmed(room, seated, whom, who, reach))
 }
 
+// One rider, with just the choices that keep clear of the newcomer, and are within reach of a door
+// when it boards and when it leaves.
 fn trimmed(room: Room, riders: [Rider], whom: Size, newcomer: Size, reach: [Squares]) -> Rider {
   require whom < riders.size and newcomer < riders.size
   claim every goal: Plan {
@@ -228,6 +233,8 @@ fn within_reach(room: Room, riders: [Rider], stretch: Int) -> Squares {
   free = free_along(room, riders, stretch)
   aisle = squares.aisle(room.doormats, free)
   near = squares.grown(aisle)
+
+  // A solution has fewer free squares still, so each of its walks from a door keeps to this aisle.
   prove every goal: Plan {
     if allows(room, riders, goal) { is_near(goal, stretch, near) }
   } by {

@@ -11,7 +11,11 @@ const long_advice = 80
 
 pub view Desk() {
   <section class="desk" aria-label="Controls">
-    <div class="notice" class.wordy={@advice.size > long_advice} class.trouble={game.refusal is not none or @nearest_blockage is not none}>
+    <div
+      class="notice"
+      class.wordy={@advice.size > long_advice}
+      class.trouble={game.refusal is not none or @nearest_blockage is not none}
+    >
       <p role="status">{@advice}</p>
       if game.refusal is none and @nearest_blockage is some(blockage) {
         if game.stretch_of(blockage) != game.stretch {
