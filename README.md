@@ -49,10 +49,14 @@ the old text is set aside under `dinosaur-commute.replaced`.
 3. Every timetable is generated from a seating that keeps both.
 4. Nobody moves once settled. A passenger has one seat for its whole ride, and no seat can be changed
    while the journey plays.
-5. A train's puzzle for a given day never changes, since links and saved seats refer to it.
+5. A train's puzzle and wishes for a given day never change, since links, saved seats and stars refer
+   to them.
 6. The conductor never says that seats can't work when they can, and never moves anyone out of seats
    that can work without saying that it isn't sure.
 7. Trouble with one train's saved work never costs another's.
+8. Some solution grants all of a train's wishes together, and the conductor never says that a wish must
+   be missed when none need be.
+9. Only a departure that deserves them earns new stars, and a puzzle's best never falls.
 
 The brief doesn't say who goes first when several use the same stop. Here nobody makes way: to board,
 a passenger has to get past everyone who rides its first stretch, and to leave, everyone who rides
@@ -62,6 +66,36 @@ A seat that breaks the first rule is never taken. The passenger is held over it,
 marked in red, until it's moved or let go. The second rule may be broken while planning, but the
 train won't leave until it's mended. If every door's square is sat on where someone is boxed in, the
 conductor says who is in the doorways.
+
+## Wishes and stars
+
+The five trains have 1, 2, 3, 4 and 5 wishes, each from a different commuter, and no two commuters name
+each other. Touching means side to side.
+
+| A wish for | is to |
+|-|-|
+| a corner | cover one of the car's four corner squares |
+| a snack | touch a fern |
+| a chat | touch a named commuter whose ride shares a stretch with theirs |
+| peace | not touch such a commuter |
+| a warm seat | share a square with a named commuter who leaves at the stop where they board |
+
+A wish is open until everyone it concerns is seated, and then granted or missed, whichever stretch is
+showing. Wishes never refuse a seat or hold up Depart.
+
+If the seats so far can be finished with every wish granted, a hint keeps that possible. If they can be
+finished only by missing one, it still moves nobody, and the conductor says that not every wish can be
+granted from here. If it can't tell in time, it says that it isn't sure about the wishes.
+
+A departure earns one star if a hint counts, two if none does, and three if none does and every wish is
+granted. A hint counts from when it's taken until the car is next empty, even after Undo, after a reload
+and in other tabs. Seats that Undo or Redo brings back bring back any hint that counted with them. Each
+puzzle keeps its best. A tick from before there were stars is one star, and seats that were saved then
+count as hinted.
+
+Choosing the day's number opens the season ticket, a table of ten days by five trains. Each entry shows
+its stars, or else whether anyone is seated, and opens that puzzle. It also has the total of all stars,
+and goes to a typed day on the open train.
 
 ## Limits
 
