@@ -13,6 +13,11 @@ pub fn Car.has_floor(self, cell: Cell) -> Bool { @contains(cell) and not @ferns.
 // The cells that are just inside the doors.
 pub fn Car.doormats(self) -> List<Cell> { @doors.map(x => Cell { x, y: @height - 1 }) }
 
+pub fn Car.corners(self) -> List<Cell> {
+  (right, bottom) = (@width - 1, @height - 1)
+  [Cell { x: 0, y: 0 }, Cell { x: right, y: 0 }, Cell { x: 0, y: bottom }, Cell { x: right, y: bottom }]
+}
+
 pub fn Car.floor(self) -> List<Cell> {
   claim every cell: Cell { result.has(cell) == @has_floor(cell) }
 
