@@ -1,16 +1,21 @@
 // Finds out whether the seats so far can work, by trying every way to seat the rest.
-import ./access { can_work, finishes, is_a_solution, is_open, reaches_a_door }
+import ./access { finishes, is_a_solution, is_open, reaches_a_door }
 import ./aisle { ends_beside }
+import ./car { Car }
 import ./grid { Cell }
 import ./passenger { Passenger, Ride }
 import ./plan { Plan }
 import ./seats
 import ./squares { Squares, has, overlap }
+import ./wish { Kind, State, Wish, are_all }
 
 pub type Outcome<T> = found(T) | hopeless | gave_up
 
 // The car, as the search sees it.
-data Room { floor: Squares, doormats: Squares, stretches: Int }
+data Room { floor: Squares, doormats: Squares, stretches: Int, ties: List<Tie> }
+
+// A wish that names someone, as it binds one of the two once the other has sat down.
+data Tie { first: Size, second: Size, kind: Kind, is_met: Bool }
 
 // A passenger, and where it might still sit. `taken` is empty until one of those is tried.
 data Rider { ride: Ride, bulk: Int, choices: List<Squares>, taken: Squares = 0 }
@@ -18,28 +23,46 @@ data Rider { ride: Ride, bulk: Int, choices: List<Squares>, taken: Squares = 0 }
 // `dead_ends` counts the times that each rider has run out of choices.
 data Effort { tries_left: Int, dead_ends: List<Int> }
 
-// Looks for a solution that moves nobody, and gives up once it has tried this many seats.
-pub fn finish(plan: Plan, tries: Int) -> Outcome<Plan> {
+// Looks for a solution that moves nobody and leaves each of these wishes as wanted. It gives up
+// once it has tried this many seats.
+pub fn finish(
+  plan: Plan,
+  tries: Int,
+  wishes: [Wish] = [],
+  wanted: State = :granted,
+) -> Outcome<Plan> {
   require squares.has_room_for(plan.car)
-  claim if result is :found(solution) { finishes(solution, plan) }
-  claim if result is :hopeless { not can_work(plan) }
+  claim if result is :found(solution) {
+    finishes(solution, plan) and are_all(wishes, wanted, solution)
+  }
+
+  claim if result is :hopeless {
+    every goal: Plan { not (finishes(goal, plan) and are_all(wishes, wanted, goal)) }
+  }
 
   room = Room {
     floor: squares.of(plan.car.floor()),
     doormats: squares.of(plan.car.doormats()),
     stretches: plan.passengers.map(it => it.ride.leaves).max() else 0,
+    ties: ties_of(wishes, wanted),
   }
 
-  riders = List.filled_by(plan.passengers.size, who => rider_for(plan, who))
+  riders = List.filled_by(plan.passengers.size, who => {
+    content(rider_for(plan, who), who, plan.car, wishes, wanted)
+  })
 
   // No solution has been ruled out at the start.
   prove every goal: Plan {
-    if finishes(goal, plan) { allows(room, riders, goal) }
+    if finishes(goal, plan) and are_all(wishes, wanted, goal) { allows(room, riders, goal) }
   }
 
   var effort = Effort { tries_left: tries, dead_ends: List.filled(riders.size, 0) }
   match fill(room, riders, edit effort) {
-    :found(bodies) => :found(seated_on(plan, bodies))
+    :found(bodies) => {
+      solution = seated_on(plan, bodies)
+      if not are_all(wishes, wanted, solution) { panic("the search heeds the wishes") }
+      :found(solution)
+    }
     :hopeless => :hopeless
     :gave_up => :gave_up
   }
@@ -55,6 +78,7 @@ spec fn allows(room: Room, riders: [Rider], goal: Plan) -> Bool {
     and room.floor == squares.of(goal.car.floor())
     and room.doormats == squares.of(goal.car.doormats())
     and riders.size == goal.passengers.size
+    and (every tie in room.ties { tie.holds_in(goal) })
     and every who, rider in riders { rider.allows(goal.passengers[who]) }
 }
 
@@ -113,6 +137,41 @@ fn rider_for(plan: Plan, who: Size) -> Rider {
   Rider { ride: plan.passengers[who].ride, bulk: plan.passengers[who].bulk(), choices }
 }
 
+// Keeps just the choices that suit this rider's wish for a corner or a snack, if it has one.
+fn content(take rider: Rider, who: Size, car: Car, wishes: [Wish], wanted: State) -> Rider {
+  for wish in wishes {
+    if wish.who != who or wish.named is not none { continue }
+    spots = squares.of(car.floor().filter(cell => wish.kind.is_met(car, [cell], [])))
+    rider.choices.retain(it => overlap(it, spots) == (wanted == :granted))
+  }
+
+  rider
+}
+
+fn ties_of(wishes: [Wish], wanted: State) -> List<Tie> {
+  var ties = List<Tie>()
+  for wish in wishes {
+    named = wish.named else continue
+    tie = Tie { first: wish.who, second: named, kind: wish.kind, is_met: wanted == :granted }
+    ties.push(tie)
+    ties.push(Tie { ..tie, first: named, second: wish.who })
+  }
+
+  ties
+}
+
+fn Tie.holds(self, one: Squares, other: Squares) -> Bool {
+  @is_met == match @kind {
+    :chat => squares.touch(one, other)
+    :peace => not squares.touch(one, other)
+    else => overlap(one, other)
+  }
+}
+
+spec fn Tie.holds_in(self, goal: Plan) -> Bool {
+  @holds(body(goal.passengers[@first]), body(goal.passengers[@second]))
+}
+
 // What the search finds isn't trusted, but is checked by the rules themselves.
 fn seated_on(plan: Plan, bodies: [Squares]) -> Plan {
   claim finishes(result, plan)
@@ -168,8 +227,8 @@ fn tightest(riders: [Rider], dead_ends: [Int]) -> Size? {
   best
 }
 
-// Seats one rider, and drops each choice that's then sat on or cut off from the doors. Anyone who's
-// boxed in loses the seat that it had.
+// Seats one rider, and drops each choice that's then sat on, cut off from the doors or against a
+// wish. Anyone who's boxed in loses the seat that it had.
 fn narrowed(room: Room, riders: [Rider], who: Size, choice: Squares) -> List<Rider> {
   require who < riders.size
   claim every goal: Plan {
@@ -180,6 +239,12 @@ fn narrowed(room: Room, riders: [Rider], who: Size, choice: Squares) -> List<Rid
 
   var seated = List.filled_by(riders.size, whom => riders[whom])
   seated[who] = Rider { ..riders[who], choices: [choice], taken: choice }
+  for tie in room.ties {
+    if tie.first == who {
+      seated[tie.second].choices.retain(it => tie.holds(choice, it))
+    }
+  }
+
   prove every goal: Plan {
     if allows(room, riders, goal) and body(goal.passengers[who]) == choice {
       allows(room, seated, goal)

@@ -79,6 +79,27 @@ pub fn grown(squares: Squares) -> Squares {
   squares | sideways | (squares <<% columns) | (squares >> columns)
 }
 
+// Whether a square of one is side by side with a square of the other.
+pub fn touch(a: Squares, b: Squares) -> Bool {
+  claim result == any from: Cell {
+    any to: Cell { has(a, from) and has(b, to) and from.touches(to) }
+  }
+
+  is_left_of(a, b) or is_left_of(b, a) or is_above(a, b) or is_above(b, a)
+}
+
+fn is_left_of(a: Squares, b: Squares) -> Bool {
+  claim result == any cell: Cell { has(a, cell) and has(b, cell.shifted(1, 0)) }
+
+  overlap(a, (b & 0xfefe_fefe) >> 1)
+}
+
+fn is_above(a: Squares, b: Squares) -> Bool {
+  claim result == any cell: Cell { has(a, cell) and has(b, cell.shifted(0, 1)) }
+
+  overlap(a, b >> columns)
+}
+
 // The free squares that can be walked to from a doormat.
 pub fn aisle(doormats: Squares, free: Squares) -> Squares {
   claim every walk: List<Cell> {

@@ -63,8 +63,8 @@ spec fn is_fulfilled(wish: Wish, plan: Plan) -> Bool {
   }
 }
 
-pub fn grants_all(plan: Plan, wishes: [Wish]) -> Bool {
-  claim result == every wish in wishes { wish.state(plan) == :granted }
-
-  wishes.all(it => it.state(plan) == :granted)
+pub fn are_all(wishes: [Wish], state: State, plan: Plan) -> Bool {
+  wishes.all(it => it.state(plan) == state)
 }
+
+pub fn grants_all(plan: Plan, wishes: [Wish]) -> Bool { are_all(wishes, :granted, plan) }
