@@ -12,7 +12,7 @@ import ./timetable { Timetable }
 
 fn list_cells(cells: [Cell]) -> Text { cells.map(it => "{it.x},{it.y}").sorted().join(" ") }
 
-// All that a player is given. The generator's own solution is left out, since it may change.
+// All that a player is given, apart from the wishes.
 fn describe(train: Train) -> Text {
   plan = Timetable(train).blank()
   car = plan.car
@@ -32,9 +32,9 @@ test "each link to day 1 gives the puzzle that it always has" {
 }
 
 // This stands for a service's first forty puzzles, and a few distant ones.
-fn fingerprint(service: Service) -> Text {
+fn fingerprint(service: Service, put_in_words: fn(Train) -> Text) -> Text {
   days = List.filled_by(40, i => i + 1) + [365, 2.pow(32), 2.pow(53) + 1, Int.max_value()]
-  puzzles = days.map(day => describe(Train { service, day }))
+  puzzles = days.map(day => put_in_words(Train { service, day }))
   codec.hex(sha256.sha256(puzzles.join("\n"))[..8])
 }
 
@@ -47,7 +47,41 @@ test "so do the links to later days" {
     (Service.rush, "ad25bad02268e78e"),
     (Service.express, "6d59dbc49d30dde2"),
   )
-  expect fingerprint(service) == published
+  expect fingerprint(service, describe) == published
+}
+
+// Wishes are drawn from the generator's own solution, so that can't change either.
+fn list_wishes(train: Train) -> Text {
+  timetable = Timetable(train)
+  names = timetable.solution.passengers.map(it => "{it.species.commuter}")
+  timetable.wishes
+    .map(wish => {
+      "{names[wish.who]} {wish.kind.name}"
+        + if wish.named is some(whom) { " {names[whom]}" } else { "" }
+    })
+    .join(", ")
+}
+
+test "day 1 has the wishes that it always has" {
+  expect Service.all.map(service => list_wishes(Train { service, day: 1 })) == [
+    "Val corner",
+    "Dot corner, Terry corner",
+    "Pip chat Rex, Trish snack, Terry chat Pip",
+    "Boris chat Rex, Pip warm_seat Hank, Dot warm_seat Boris, Val corner",
+    "Hank chat Ken, Brenda corner, Boris chat Percy, Pip chat Boris, Stella warm_seat Brenda",
+  ]
+}
+
+test "so do later days" {
+  set_time_limit(120s)
+  (service, published) = each(
+    (Service.dawn, "2f0776c560d28689"),
+    (Service.early, "5a03c7508597b770"),
+    (Service.stopping, "946e6988280093c5"),
+    (Service.rush, "1e0a85d9fe81026a"),
+    (Service.express, "cfcbf0e43bcd3738"),
+  )
+  expect fingerprint(service, list_wishes) == published
 }
 
 // A saved seat says where the pivot is, so moving a pivot would move whoever had been seated.

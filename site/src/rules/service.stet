@@ -3,12 +3,12 @@ import json { Json }
 
 // `crowding` is the percentage of the floor, over the whole trip, that the generator tries to fill.
 pub table Service | departs: Str | title: Str | width: Int | height: Int | doors: [Int] | ferns: Int
-    | stops: Int | commuters: Int | crowding: Int {
-  dawn     | "6:10" | "Dawn Shuttle"       | 5 | 3 | [2]    | 0 | 3 | 4  | 62
-  early    | "6:55" | "Early Bird"         | 7 | 3 | [1, 5] | 1 | 4 | 6  | 64
-  stopping | "7:40" | "Stopping Service"   | 6 | 4 | [1, 4] | 1 | 5 | 8  | 66
-  rush     | "8:15" | "Rush Hour"          | 7 | 4 | [1, 5] | 1 | 6 | 10 | 69
-  express  | "8:59" | "Extinction Express" | 8 | 4 | [2, 5] | 2 | 6 | 12 | 74
+    | stops: Int | commuters: Int | crowding: Int | wishes: Int {
+  dawn     | "6:10" | "Dawn Shuttle"       | 5 | 3 | [2]    | 0 | 3 | 4  | 62 | 1
+  early    | "6:55" | "Early Bird"         | 7 | 3 | [1, 5] | 1 | 4 | 6  | 64 | 2
+  stopping | "7:40" | "Stopping Service"   | 6 | 4 | [1, 4] | 1 | 5 | 8  | 66 | 3
+  rush     | "8:15" | "Rush Hour"          | 7 | 4 | [1, 5] | 1 | 6 | 10 | 69 | 4
+  express  | "8:59" | "Extinction Express" | 8 | 4 | [2, 5] | 2 | 6 | 12 | 74 | 5
 }
 
 pub Service is Json

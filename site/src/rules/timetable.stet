@@ -8,11 +8,15 @@ import ./plan { Plan }
 import ./seats
 import ./service { Service, Train }
 import ./species { Species }
+import ./wish { Wish, grants_all }
+import ./wishing { are_proper }
 
 // The third rule: every timetable comes from a seating that keeps the other two.
-pub type Timetable { pub readonly train: Train, pub readonly solution: Plan }
+pub type Timetable { pub readonly train: Train, pub readonly solution: Plan, pub readonly wishes: List<Wish> }
   claim is_a_solution(@solution)
   claim suits(@solution, @train.service)
+  // Some solution grants all of the wishes together.
+  claim grants_all(@solution, @wishes) and are_proper(@wishes, @solution)
 
 // The car is this service's, nobody rides past the end of its line, and nobody is aboard twice.
 spec fn suits(plan: Plan, service: Service) -> Bool {
@@ -58,7 +62,8 @@ pub fn Timetable.new(train: Train) -> Timetable {
   }
 
   tighten(edit plan, train.service, edit rng)
-  Timetable { train, solution: in_boarding_order(plan) }
+  solution = in_boarding_order(plan)
+  Timetable { train, solution, wishes: wishing.choose(solution, train.service.wishes, edit rng) }
 }
 
 fn in_boarding_order(plan: Plan) -> Plan {
