@@ -56,6 +56,16 @@ pub fn explain_blockage(plan: Plan, blockage: Blockage) -> Text {
 }
 
 pub fn explain_hint(hint: Hint) -> Text {
+  explain_move(hint) + match hint.prospect {
+    :unsure => " The conductor isn't sure about the wishes."
+
+    // Once somebody has been moved, the wishes may be within reach again.
+    :lost if not hint.was_seated => " Not every wish can be granted from here."
+    else => ""
+  }
+}
+
+fn explain_move(hint: Hint) -> Text {
   name = hint.plan.passengers[hint.who].species.commuter
   if not hint.was_seated { return "The conductor shows {name} to a seat." }
   displaced = names(hint.sent_back.map(who => hint.plan.passengers[who]))

@@ -1,5 +1,6 @@
 import random
 import ./rules/car { Car }
+import ./rules/hint { Prospect }
 import ./rules/samples { commuter, seat_at }
 import ./rules/seats
 import ./rules/service { Day }
@@ -18,11 +19,22 @@ test "a clash names only the track that the two have in common" {
 
 test "a hint says whom it sent back" {
   plan = rex_dot_and_ken()
-  hint = Hint { who: 1, plan, goal: plan, was_seated: true, sent_back: [0, 2], is_sure: true }
+  hint = Hint { who: 1, plan, goal: plan, was_seated: true, sent_back: [0, 2], is_sure: true, prospect: :lost }
   expect explain_hint(hint)
     == "These seats can't work. The conductor moves Dot, and sends Rex and Ken back."
   expect explain_hint(Hint { ..hint, is_sure: false })
     == "The conductor isn't sure about these seats, but moves Dot, and sends Rex and Ken back."
+}
+
+test "a hint that moves nobody adds what it knows of the wishes" {
+  plan = rex_dot_and_ken()
+  (prospect, addition) = each(
+    (Prospect.grantable, ""),
+    (Prospect.lost, " Not every wish can be granted from here."),
+    (Prospect.unsure, " The conductor isn't sure about the wishes."),
+  )
+  hint = Hint { who: 1, plan, goal: plan, was_seated: false, sent_back: [], is_sure: true, prospect }
+  expect explain_hint(hint) == "The conductor shows Dot to a seat.{addition}"
 }
 
 test "two doorways may be filled by one commuter, or by two" {

@@ -2,7 +2,11 @@
 // can.
 import ./access { can_work, finishes, is_a_solution }
 import ./plan { Plan, is_same_puzzle }
-import ./search
+import ./search { Outcome }
+import ./wish { Wish, grants_all }
+
+// Whether the seats so far can be finished with every wish granted.
+pub type Prospect = grantable | lost | unsure
 
 // `plan` has `who` in its new seat. `goal` is the solution that this is a step toward, which the
 // next hint starts from. A hint isn't sure if it couldn't tell whether the seats so far can work.
@@ -13,15 +17,24 @@ pub data Hint {
   was_seated: Bool,
   sent_back: List<Size>,
   is_sure: Bool,
+  prospect: Prospect,
 }
+
+// Where a hint is heading, and what it has found out about the seats so far.
+data Course { goal: Plan, is_sure: Bool, prospect: Prospect }
 
 // These limit how many seats a search tries, so that a hint comes within two seconds. Using them
 // all up takes about half a second on a desktop, which leaves room for a phone.
 const tries_as_it_is = 100_000
+const tries_for_wishes = 20_000
 const tries_without_one = 2_000
 
 pub spec fn solves(goal: Plan, plan: Plan) -> Bool {
   is_same_puzzle(goal, plan) and is_a_solution(goal)
+}
+
+pub spec fn can_grant(plan: Plan, wishes: [Wish]) -> Bool {
+  any goal: Plan { finishes(goal, plan) and grants_all(goal, wishes) }
 }
 
 // Everyone who's seated so far is where the goal has them.
@@ -52,7 +65,7 @@ pub spec fn is_truthful(hint: Hint, before: Plan) -> Bool {
 }
 
 // `known` is any solution to the same puzzle. There's no hint for a plan that's solved.
-pub fn next(plan: Plan, known: Plan) -> Hint? {
+pub fn next(plan: Plan, known: Plan, wishes: [Wish]) -> Hint? {
   claim if solves(known, plan) { (result is none) == is_a_solution(plan) }
   claim if solves(known, plan) and result is some(hint) { is_truthful(hint, plan) }
 
@@ -76,20 +89,40 @@ pub fn next(plan: Plan, known: Plan) -> Hint? {
     hint.was_seated or hint.sent_back.is_empty()
   }
 
+  // Unless it owns that it isn't sure, it's right about the wishes, and keeps them within reach.
+  claim if solves(known, plan) and result is some(hint) and hint.prospect != :unsure {
+    (hint.prospect == :grantable) == can_grant(plan, wishes)
+  }
+
+  claim if solves(known, plan) and result is some(hint) and hint.prospect == :grantable {
+    not hint.was_seated and can_grant(hint.plan, wishes)
+  }
+
+  // Nobody is told to give up on a wish that could still be granted.
+  claim if solves(known, plan) and result is some(hint) and hint.prospect == :lost {
+    hint.was_seated or not can_grant(hint.plan, wishes)
+  }
+
+  // Wishes never make it less sure whether seats can work.
+  claim if result is some(hint) and not hint.is_sure { any_solution(plan, known) is :gave_up }
+
   if access.is_solved(plan) { return none }
-  (goal, is_sure) = choose_goal(plan, known)
-  if misplaced(plan, goal).first() is some(who) { return step_toward(plan, goal, who, is_sure) }
+  course = choose_course(plan, known, wishes)
+  goal = course.goal
+  if misplaced(plan, goal).first() is some(who) { return step_toward(plan, course, who) }
   prove every who in 0..plan.passengers.size { not is_misplaced(plan, goal, who) }
 
   // Somebody must be waiting, or else the plan would be solved.
   proof access.only_cells_matter(goal, plan)
-  step_toward(plan, goal, try bulkiest_waiting(plan), true)
+  step_toward(plan, Course { ..course, is_sure: true }, try bulkiest_waiting(plan))
 }
 
 // Gives one passenger the seat that it has in the goal, and sends back whoever is in its way.
-fn step_toward(plan: Plan, goal: Plan, who: Size, is_sure: Bool) -> Hint {
-  require who < plan.passengers.size and who < goal.passengers.size
-  claim result.who == who and result.goal == goal and result.is_sure == is_sure
+fn step_toward(plan: Plan, course: Course, who: Size) -> Hint {
+  require who < plan.passengers.size and who < course.goal.passengers.size
+  spec goal = course.goal
+  claim result.who == who and result.goal == goal
+  claim result.is_sure == course.is_sure and result.prospect == course.prospect
   claim if solves(goal, plan) { result.plan.passengers[who] == goal.passengers[who] }
   claim if solves(goal, plan) and plan.passengers[who] != goal.passengers[who] {
     is_truthful(result, plan)
@@ -99,7 +132,7 @@ fn step_toward(plan: Plan, goal: Plan, who: Size, is_sure: Bool) -> Hint {
     is_misplaced(plan, goal, whom)
   }
 
-  settled = goal.passengers[who]
+  settled = course.goal.passengers[who]
   var changed = copy plan, sent_back = List<Size>()
   for whom, other in plan.passengers {
     if whom != who and settled.clashes_with(other) {
@@ -112,35 +145,59 @@ fn step_toward(plan: Plan, goal: Plan, who: Size, is_sure: Bool) -> Hint {
   Hint {
     who,
     plan: changed,
-    goal,
+    goal: course.goal,
     was_seated: plan.passengers[who].seat is not none,
     sent_back,
-    is_sure,
+    is_sure: course.is_sure,
+    prospect: course.prospect,
   }
 }
 
 // It would rather move nobody, and then just one passenger, before it falls back on what it knows.
-// Returns the goal, and whether it could tell if the seats so far can work.
-fn choose_goal(plan: Plan, known: Plan) -> (Plan, Bool) {
-  claim if solves(known, plan) { solves(result.0, plan) }
-  claim if leads_to(plan, known) { result.0 == known }
-  claim if solves(known, plan) and result.1 and can_work(plan) { finishes(result.0, plan) }
+// The wishes have a search of their own, so they take nothing from the one for any solution.
+fn choose_course(plan: Plan, known: Plan, wishes: [Wish]) -> Course {
+  claim if solves(known, plan) { solves(result.goal, plan) }
+  claim if solves(known, plan) and leads_to(plan, known) { finishes(result.goal, plan) }
+  claim if solves(known, plan) and result.is_sure and can_work(plan) { finishes(result.goal, plan) }
+  claim if not result.is_sure { any_solution(plan, known) is :gave_up }
+  claim if result.prospect == :lost { not can_grant(plan, wishes) }
+  claim if solves(known, plan) and result.prospect == :grantable {
+    finishes(result.goal, plan) and grants_all(result.goal, wishes)
+  }
 
-  if leads_to(plan, known) { return (known, true) }
-  match search.finish(plan, tries_as_it_is) {
-    :found(solution) => (solution, true)
-    :hopeless => (without_one(plan, known), true)
-    :gave_up => (without_one(plan, known), false)
+  plain = any_solution(plan, known)
+  granting: Outcome<Plan> = match plain {
+    :hopeless => :hopeless
+    :found(solution) if grants_all(solution, wishes) => :found(solution)
+    else => search.finish(plan, tries_for_wishes, wishes: wishes)
+  }
+
+  if granting is :found(goal) { return Course { goal, is_sure: true, prospect: :grantable } }
+  Course {
+    goal: if plain is :found(solution) { solution } else { without_one(plan, known, wishes) },
+    is_sure: plain is not :gave_up,
+    prospect: if granting is :hopeless { :lost } else { :unsure },
   }
 }
 
-fn without_one(plan: Plan, known: Plan) -> Plan {
+fn any_solution(plan: Plan, known: Plan) -> Outcome<Plan> {
+  if leads_to(plan, known) { :found(known) } else { search.finish(plan, tries_as_it_is) }
+}
+
+// If someone has to move anyway, it's best done so that every wish can be granted.
+fn without_one(plan: Plan, known: Plan, wishes: [Wish]) -> Plan {
   claim if solves(known, plan) { solves(result, plan) }
 
-  for who in misplaced(plan, known) {
-    var without = copy plan
-    without.unseat(who)
-    if search.finish(without, tries_without_one) is :found(solution) { return solution }
+  strays = misplaced(plan, known)
+  if strays.size == 1 and grants_all(known, wishes) { return known }
+  for heeded in [wishes, []] {
+    for who in strays {
+      var without = copy plan
+      without.unseat(who)
+      if search.finish(without, tries_without_one, wishes: heeded) is :found(solution) {
+        return solution
+      }
+    }
   }
 
   known

@@ -3,11 +3,12 @@
 import extra/undo { History }
 import ../art/film { Film }
 import ../rules/access { can_work, is_a_solution }
-import ../rules/hint { Hint, is_truthful, leads_to, solves }
+import ../rules/hint { Hint, can_grant, is_truthful, leads_to, solves }
 import ../rules/passenger { Seat }
 import ../rules/plan { Plan, is_moved, is_same_puzzle }
 import ../rules/service { Train }
 import ../rules/timetable { Timetable }
+import ../rules/wish { Wish, grants_all }
 
 // The history has only seats, so Undo can't bring back another puzzle. There's no film while the
 // player is planning.
@@ -41,6 +42,8 @@ pub fn Attempt.new(train: Train, saved: [Seat?]) -> Attempt {
   timetable = Timetable(train)
   Attempt { train, timetable, plan: timetable.blank().with_seats(saved) }
 }
+
+pub fn Attempt.wishes(self) -> List<Wish> { @timetable.wishes }
 
 // Returns false, and changes nothing, if the seat is refused or the train has left.
 pub fn Attempt.seat(edit self, who: Size, seat: Seat) -> Bool {
@@ -89,16 +92,22 @@ pub fn Attempt.take_hint(edit self) -> Size? {
     every who, was in old @plan.passengers { was.seat is none or @plan.passengers[who] == was }
   }
 
-  given = try hint.next(@plan, @known_solution())
+  // If every wish could be granted, it still can be, unless the hint owns that it isn't sure.
+  claim if can_grant(old @plan, @wishes()) and @last_hint?.prospect != :unsure {
+    can_grant(@plan, @wishes())
+  }
+
+  given = try hint.next(@plan, @known_solution(), @timetable.wishes)
   @adopt(given.plan)
   @last_hint = given
   given.who
 }
 
-// Hints keep to one goal, unless the player has left it for the timetable's own solution.
+// Hints keep to one goal, unless the timetable's own solution suits the seats or the wishes better.
 fn Attempt.known_solution(self) -> Plan {
   last = @last_hint else return @timetable.solution
-  is_back = leads_to(@plan, @timetable.solution) and not leads_to(@plan, last.goal)
+  is_as_good = leads_to(@plan, last.goal) and grants_all(last.goal, @timetable.wishes)
+  is_back = leads_to(@plan, @timetable.solution) and not is_as_good
   if is_back { @timetable.solution } else { last.goal }
 }
 

@@ -1,5 +1,6 @@
 import ../rules/grid { Facing }
 import ../rules/samples { seat_at }
+import ../rules/search
 
 const first = Train { service: :dawn, day: 1 }
 
@@ -66,4 +67,17 @@ test "a hint heads for the same solution as the one before" {
   attempt.clear()
   _ = attempt.take_hint()
   expect attempt.last_hint?.goal == goal
+}
+
+test "once the car is cleared, hints stop heading for a solution that misses a wish" {
+  timetable = Timetable(first)
+  :found(poor) = search.finish(timetable.blank(), 1000, wishes: timetable.wishes, wanted: :missed)
+    else panic("the wish can be missed")
+  var attempt = Attempt(first, poor.seats())
+  attempt.unseat(0)
+  _ = attempt.take_hint()
+  expect attempt.last_hint?.prospect == :lost
+  attempt.clear()
+  _ = attempt.take_hint()
+  expect attempt.last_hint?.prospect == :grantable and attempt.last_hint?.goal == timetable.solution
 }

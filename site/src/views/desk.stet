@@ -50,8 +50,8 @@ view Tool(action: commands.Action, icon: icons.Drawing, label: Str, is_ready: Bo
   </button>
 }
 
-// A hint that solves the train is only explained if it moved somebody.
-live told_hint: Hint? = if game.is_solved and game.fresh_hint?.was_seated != true {
+// A hint that solves the train is only explained if it moved somebody, or a wish was out of reach.
+live told_hint: Hint? = if game.is_solved and game.fresh_hint?.prospect == :grantable {
   none
 } else {
   game.fresh_hint

@@ -150,13 +150,27 @@ test "a hint tells a bad seat from the good one beside it" {
 }
 
 test "a hint that can't tell in time says that it isn't sure" {
+  tab = open_with(Train { service: :express, day: 474 }, :stegosaurus, seat_at(4, 3))
+  tab.click("Hint")
+  expect notice(tab) == "The conductor isn't sure about these seats, but asks Stella to move."
+}
+
+test "a hint may settle a hard seat by looking for a way to grant the wishes" {
   tab = open_with(
     Train { service: :express, day: 474 },
     :stegosaurus,
     seat_at(1, 2, facing: :north),
   )
   tab.click("Hint")
-  expect notice(tab) == "The conductor isn't sure about these seats, but asks Stella to move."
+  expect notice(tab) == "The conductor shows Gail to a seat."
+}
+
+test "a hint that can't tell about the wishes says so, and still moves nobody" {
+  tab = open_with(Train { service: :express, day: 46 }, :stegosaurus, seat_at(2, 1))
+  tab.click("Hint")
+  expect notice(tab).ends_with("to a seat. The conductor isn't sure about the wishes.")
+  expect seated(tab).size == 2
+  expect whereabouts(tab, "Stella").ends_with("column 3, row 2, facing east.")
 }
 
 test "a hint that solves the train by moving someone still says why" {
