@@ -4,6 +4,7 @@
 @import "./css/figures.css";
 @import "./css/dinosaur.css";
 @import "./css/timetable.css";
+@import "./css/wishes.css";
 @import "./css/desk.css";
 @import "./css/journey.css";
 @import "./css/help.css";

@@ -29,3 +29,9 @@
   border-radius: 0.6rem;
   background: var(--muted);
 }
+
+.how-to-play {
+  h3 { margin: 1rem 0 0 }
+  .wishes { margin: 0; padding: 0; background: none; font-size: inherit }
+  .wishes li { margin: 0 }
+}

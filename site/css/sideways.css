@@ -1,5 +1,5 @@
 /* On a phone that's on its side, the scene has the full height, with all the rest beside it. Only
-   the list of rides scrolls. */
+   the list of rides and wishes scrolls. */
 @media (orientation: landscape) and (max-height: 30rem) and (max-width: 62rem) {
   .page { display: grid; height: 100dvh; min-height: 0 }
 
@@ -33,7 +33,7 @@
   .timetable .house-rules { display: none }
 
   .chart { display: flex; flex-direction: column; min-height: 0; margin-inline: 1.6rem }
-  .chart .rides { overflow: hidden auto; scrollbar-width: none }
+  .chart .riders { overflow: hidden auto; scrollbar-width: none }
   .thumbnails { padding-block: 0.3rem 0.2rem }
   .thumbnail { max-height: 2.2rem }
   .ride { gap: 0.1rem; font-size: 0.72rem }

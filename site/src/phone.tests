@@ -96,3 +96,24 @@ test "the conductor's longest words have room, and don't move the scene, on any 
     tab.click("Undo")
   }
 }
+
+test "on its side, the wishes scroll into sight with the rides" {
+  size = each(on_its_side)
+  tab = open_tab("/?train=express&day=37")
+  tab.resize(size.0, size.1)
+  expect_all_to_show(tab, size, ["#scene .wish-mark"])
+  tab.click(css(".wishes li:last-child"))
+  expect holds(tab.bounding_box(css(".timetable")), tab.bounding_box(css(".wishes li:last-child")))
+  expect_all_to_show(tab, size, [".floor"])
+}
+
+test "a long wish has room on the desk, on any screen" {
+  set_time_limit(120s)
+  tab = open_tab("/?train=express&day=1")
+  tab.click(css(".ride", showing: "Stella"))
+  for (width, height) in [(844, 390), (667, 375), (360, 800), (390, 800), (833, 600), (1153, 800)] {
+    tab.resize(width, height)
+    expect notice(tab).ends_with("to share a square with Brenda (open).")
+    expect holds(tab.bounding_box(css(".notice")), tab.bounding_box(css(".notice p")))
+  }
+}

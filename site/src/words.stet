@@ -4,6 +4,7 @@ import ./rules/hint { Hint }
 import ./rules/passenger { Passenger, Ride }
 import ./rules/plan { Plan, Refusal }
 import ./rules/service { Service, Train }
+import ./rules/wish { Kind, Wish }
 
 // The stops are in alphabetical order, so that a letter is enough on a ticket.
 const stations: List<Text> = [
@@ -27,6 +28,23 @@ pub fn introduce(passenger: Passenger) -> Text {
 pub fn whereabouts(passenger: Passenger) -> Text {
   seat = passenger.seat else return "On the platform."
   "Seated at column {seat.pivot.x + 1}, row {seat.pivot.y + 1}, facing {seat.facing.name}."
+}
+
+// `other` stands for whoever is named.
+pub fn desire(kind: Kind, other: Str) -> Text {
+  match kind {
+    :corner => "a corner: to cover a corner square"
+    :snack => "a snack: to touch a fern"
+    :chat => "a chat: to touch {other}"
+    :peace => "peace: not to touch {other}"
+    :warm_seat => "a warm seat: to share a square with {other}"
+  }
+}
+
+pub fn explain_wish(plan: Plan, wish: Wish) -> Text {
+  name = plan.passengers[wish.who].species.commuter
+  other = plan.passengers[wish.named else wish.who].species.commuter
+  "{name} wishes for {desire(wish.kind, other)} ({wish.state(plan).name})."
 }
 
 pub fn explain_refusal(plan: Plan, who: Size, refusal: Refusal) -> Text {

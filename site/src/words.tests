@@ -19,7 +19,16 @@ test "a clash names only the track that the two have in common" {
 
 test "a hint says whom it sent back" {
   plan = rex_dot_and_ken()
-  hint = Hint { who: 1, plan, goal: plan, was_seated: true, sent_back: [0, 2], is_sure: true, prospect: :lost }
+  hint = Hint {
+    who: 1,
+    plan,
+    goal: plan,
+    was_seated: true,
+    sent_back: [0, 2],
+    is_sure: true,
+    prospect: :lost,
+  }
+
   expect explain_hint(hint)
     == "These seats can't work. The conductor moves Dot, and sends Rex and Ken back."
   expect explain_hint(Hint { ..hint, is_sure: false })
@@ -33,7 +42,16 @@ test "a hint that moves nobody adds what it knows of the wishes" {
     (Prospect.lost, " Not every wish can be granted from here."),
     (Prospect.unsure, " The conductor isn't sure about the wishes."),
   )
-  hint = Hint { who: 1, plan, goal: plan, was_seated: false, sent_back: [], is_sure: true, prospect }
+  hint = Hint {
+    who: 1,
+    plan,
+    goal: plan,
+    was_seated: false,
+    sent_back: [],
+    is_sure: true,
+    prospect,
+  }
+
   expect explain_hint(hint) == "The conductor shows Dot to a seat.{addition}"
 }
 

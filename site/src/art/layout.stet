@@ -111,6 +111,17 @@ pub fn waiting(plan: Plan, who: Int, facing: Facing) -> Pose {
   }
 }
 
+// A wish's mark is at the top right of its wisher's patch.
+pub fn mark_on_platform(plan: Plan, who: Int) -> Pose {
+  patch = slot(plan, who)
+  Pose { at: Point { x: patch.right() - 31.0, y: patch.top + 10.0 } }
+}
+
+// In the car it's on a corner of the pivot's square, which leaves the middle for an alarm.
+pub fn mark_in_car(seat: Seat) -> Pose {
+  Pose { at: middle_of(seat.pivot).plus(Point { x: -24.0, y: -24.0 }), scale: 1.15 }
+}
+
 test "a pixel maps into the scene, whichever way the element has room to spare" {
   area = Area { left: -100.0, top: -50.0, width: 400.0, height: 200.0 }
   expect area.point_under(Point { x: 100.0, y: 0.0 }, 400.0, 100.0) == Point { x: -100.0, y: -50.0 }

@@ -15,7 +15,12 @@ pub fn Car.doormats(self) -> List<Cell> { @doors.map(x => Cell { x, y: @height -
 
 pub fn Car.corners(self) -> List<Cell> {
   (right, bottom) = (@width - 1, @height - 1)
-  [Cell { x: 0, y: 0 }, Cell { x: right, y: 0 }, Cell { x: 0, y: bottom }, Cell { x: right, y: bottom }]
+  [
+    Cell { x: 0, y: 0 },
+    Cell { x: right, y: 0 },
+    Cell { x: 0, y: bottom },
+    Cell { x: right, y: bottom },
+  ]
 }
 
 pub fn Car.floor(self) -> List<Cell> {

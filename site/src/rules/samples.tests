@@ -10,3 +10,11 @@ pub fn seat_at(x: Int, y: Int, facing: Facing = :east) -> Seat {
 pub fn commuter(species: Species, boards: Int, leaves: Int) -> Passenger {
   Passenger { species, ride: Ride { boards, leaves } }
 }
+
+// A solution to the first train that misses its one wish, which is Val's for a corner.
+pub const misses_the_corner: List<Seat?> = [
+  seat_at(4, 1, facing: :west),
+  seat_at(2, 0, facing: :south),
+  seat_at(0, 1, facing: :south),
+  seat_at(3, 0, facing: :west),
+]

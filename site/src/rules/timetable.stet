@@ -12,7 +12,11 @@ import ./wish { Wish, grants_all }
 import ./wishing { are_proper }
 
 // The third rule: every timetable comes from a seating that keeps the other two.
-pub type Timetable { pub readonly train: Train, pub readonly solution: Plan, pub readonly wishes: List<Wish> }
+pub type Timetable {
+  pub readonly train: Train,
+  pub readonly solution: Plan,
+  pub readonly wishes: List<Wish>,
+}
   claim is_a_solution(@solution)
   claim suits(@solution, @train.service)
   // Some solution grants all of the wishes together.

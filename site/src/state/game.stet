@@ -6,6 +6,7 @@ import ../rules/hint { Hint }
 import ../rules/passenger { Seat }
 import ../rules/plan { Plan, Refusal, is_same_puzzle }
 import ../rules/service { Train }
+import ../rules/wish { Wish }
 import ./address
 import ./attempt { Attempt }
 import ./diary
@@ -22,6 +23,7 @@ pub var hand: Hand? = none
 pub live train = @attempt.train
 pub live plan = @attempt.plan
 pub live film = @attempt.film
+pub live wishes = @attempt.wishes()
 
 // A hint is news until its passenger is moved or let go, since either of those replaces the hand.
 pub live fresh_hint: Hint? = if @hand?.is_hinted == true { @attempt.last_hint } else { none }
@@ -57,6 +59,8 @@ pub live is_solved = access.is_solved(@preview)
 pub fn stretch_of(blockage: Blockage) -> Int {
   blockage.errand.stretch(@plan.passengers[blockage.who].ride)
 }
+
+pub fn wish_of(who: Int) -> Wish? { @wishes.first_where(it => it.who == who) }
 
 fn previewed(take plan: Plan, hand: Hand?) -> Plan {
   claim is_same_puzzle(result, old plan)

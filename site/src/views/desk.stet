@@ -65,6 +65,12 @@ live nearest_blockage: Blockage? = if @told_hint is not none {
   game.blockages.min_by(it => (game.stretch_of(it) - game.stretch).abs())
 }
 
+// Choosing a commuter tells its wish, unless it was a hint that chose it.
+live chosen_wish: Text = match game.wishes.first_where(it => game.is_held(it.who)) {
+  some(wish) if game.fresh_hint is none => " {words.explain_wish(game.preview, wish)}"
+  else => ""
+}
+
 // The most pressing thing comes first.
 live advice = advise()
 
@@ -79,10 +85,13 @@ fn advise() -> Text {
 
   if @nearest_blockage is some(blockage) { return words.explain_blockage(game.preview, blockage) }
   if game.is_solved {
-    return "Everyone fits, and everyone can reach a door. All aboard!"
+    return "Everyone fits, and everyone can reach a door. All aboard!" + @chosen_wish
   }
 
-  if game.hand is some(hand) { return words.introduce(game.plan.passengers[hand.who]) }
+  if game.hand is some(hand) {
+    return words.introduce(game.plan.passengers[hand.who]) + @chosen_wish
+  }
+
   waiting = game.plan.passengers.count(it => it.seat is none)
   if waiting == game.plan.passengers.size {
     "Drag each commuter into the car. Tap one to choose it, and again to turn it."

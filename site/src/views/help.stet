@@ -2,7 +2,10 @@
 import icons { Icon }
 import widgets/dialog
 import widgets/shortcuts
+import ../rules/wish { Kind }
 import ../state/commands
+import ../words
+import ./wishes { Bullet }
 
 pub view HelpButton() {
   var is_open = false
@@ -32,8 +35,33 @@ pub view HelpButton() {
         </div>
         <shortcuts.Sheet commands={commands.all}/>
       </div>
+      <div class="columns"><AboutWishes/></div>
     </dialog.Dialog>
   }
+}
+
+view AboutWishes() {
+  <section>
+    <h3>"Wishes"</h3>
+    <p>
+      "Some commuters have a wish. Choose one to read it, or look under the timetable. It may be for:"
+    </p>
+    <ul class="wishes">
+      for kind in Kind.all {
+        other = if kind == :warm_seat {
+          "someone who gets off where they get on"
+        } else {
+          "a fellow rider"
+        }
+        <li><Bullet kind={kind} state={:open}/><span>{words.desire(kind, other)}</span></li>
+      }
+    </ul>
+    <p>
+      "Touching means side to side. A wish is open, with a dashed rim, until everyone it concerns is seated. "
+      "Then it's granted, with a tick, or missed, with a cross. "
+      "A train's wishes can all be granted together, but it can leave without."
+    </p>
+  </section>
 }
 
 pub view HouseRules() {

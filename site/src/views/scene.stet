@@ -6,10 +6,12 @@ import ../art/point { middle_of }
 import ../art/scenery { Ground, Patterns, Platform }
 import ../rules/access
 import ../rules/passenger { Passenger }
+import ../rules/wish { Wish }
 import ../state/figures { Figure }
 import ../state/game
 import ../state/pointer
 import ../words
+import ./wishes { Mark }
 
 pub view Scene() {
   <svg
@@ -38,6 +40,7 @@ pub view Scene() {
       <Footprint class="footprint landing coat-{species.name}" cells={seat.cells(species)}/>
     }
     for figure in figures.all { <Commuter figure={figure}/> }
+    for wish in game.wishes key wish.who { <Marks wish={wish}/> }
     for figure in figures.all {
       if figure.presence == :aboard and figures.is_boxed_in(figure.who) {
         <Alarm transform="translate({figure.pose.at.pair()})"/>
@@ -50,6 +53,25 @@ pub view Scene() {
       </g>
     }
   </svg>
+}
+
+// A wisher has one mark on its patch of platform, and another wherever it shows in the car.
+view Marks(wish: Wish) {
+  live state = wish.state(game.preview)
+  live figure = figures.all.first_where(it => it.who == wish.who)
+
+  <g class="marks coat-{game.plan.passengers[wish.who].species.name}">
+    <Mark
+      kind={wish.kind}
+      state={@state}
+      transform={layout.mark_on_platform(game.plan, wish.who).transform()}
+    />
+    if @figure is some(figure)
+        and figure.presence != :elsewhere
+        and figure.passenger.seat is some(seat) {
+      <Mark kind={wish.kind} state={@state} transform={layout.mark_in_car(seat).transform()}/>
+    }
+  </g>
 }
 
 // This marks a passenger that's boxed in.

@@ -9,6 +9,7 @@ import ../state/playback
 import ../words
 import ./help { HouseRules }
 import ./scene { Alarm }
+import ./wishes { WishList }
 
 pub view Timetable() {
   live service = game.train.service
@@ -22,11 +23,14 @@ pub view Timetable() {
     <div class="chart" style.--stretches={@service.stretches()} style.--shown={game.stretch}>
       <div class="band"></div>
       <Line/>
-      <ul class="rides">
-        for who, passenger in game.preview.passengers key passenger.species {
-          <li><RideBar who={who} passenger={passenger}/></li>
-        }
-      </ul>
+      <div class="riders">
+        <ul class="rides">
+          for who, passenger in game.preview.passengers key passenger.species {
+            <li><RideBar who={who} passenger={passenger}/></li>
+          }
+        </ul>
+        <WishList/>
+      </div>
     </div>
     // The first trains leave room for the rules, and that's when they're needed.
     if @service is :dawn | :early { <HouseRules/> }
@@ -106,6 +110,7 @@ view RideBar(who: Size, passenger: Passenger) {
     disabled={game.film is not none}
     aria-pressed={game.is_held(who)}
     aria-label="{words.introduce(passenger)} {words.whereabouts(passenger)}"
+    aria-describedby={if game.wish_of(who) is not none { "wish-{who}" }}
     on.click={if game.is_held(who) { game.put_down() } else { game.pick(who) }}
   >
     <svg viewBox={layout.around(@species.shape()).view_box()} aria-hidden="true">
