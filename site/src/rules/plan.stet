@@ -87,6 +87,8 @@ pub fn Plan.as_asked(car: Car, passengers: [Passenger]) -> Plan {
 // This is all that has to be kept of a plan, since its puzzle can be made again.
 pub fn Plan.seats(self) -> List<Seat?> { @passengers.map(it => it.seat) }
 
+pub fn Plan.has_anyone_sat(self) -> Bool { @passengers.any(it => it.seat is not none) }
+
 // The same puzzle, with as many of these seats as the first rule allows. A list of the wrong length
 // must be for some other puzzle, and is ignored.
 pub fn Plan.with_seats(self, seats: [Seat?]) -> Plan {

@@ -10,14 +10,18 @@ import ../rules/service { Train }
 import ../rules/timetable { Timetable }
 import ../rules/wish { Wish, grants_all }
 
-// The history has only seats, so Undo can't bring back another puzzle. There's no film while the
-// player is planning.
+// The seats, and whether a hint counts with them.
+pub data Work { seats: List<Seat?> = [], is_hinted: Bool = false }
+
+// The history has only that work, so Undo can't bring back another puzzle. There's no film while
+// the player is planning.
 pub type Attempt {
   pub readonly train: Train,
   timetable: Timetable,
   pub readonly plan: Plan,
+  pub readonly is_hinted: Bool,
   pub readonly last_hint: Hint? = none,
-  pub readonly history: History<List<Seat?>> = History.new(),
+  pub readonly history: History<Work> = History.new(),
   pub readonly film: Film? = none,
 }
   // The plan has the car and the commuters of the train on show.
@@ -28,20 +32,32 @@ pub type Attempt {
   claim if @film is some(film) {
     film.plan == @plan and film.halts.size == @train.service.stops
   }
-  // No seat changes once the train has left.
+  // No seat changes once the train has left, and nor does whether a hint counts.
   claim every method {
-    if old @film is not none { @plan == old @plan }
+    if old @film is not none { @plan == old @plan and @is_hinted == old @is_hinted }
+  }
+  // A hint counts until the car is next empty, and no longer. Another tab may have emptied it.
+  claim if @is_hinted { @plan.has_anyone_sat() }
+  claim every method except [catch_up] {
+    if old @is_hinted and @plan.has_anyone_sat() { @is_hinted }
   }
 
-pub fn Attempt.new(train: Train, saved: [Seat?]) -> Attempt {
+pub fn Attempt.new(train: Train, saved: Work) -> Attempt {
   claim result.train == train
   claim every earlier: Plan {
-    if is_same_puzzle(earlier, result.plan) and earlier.seats() == saved { result.plan == earlier }
+    if is_same_puzzle(earlier, result.plan) and earlier.seats() == saved.seats {
+      result.plan == earlier
+    }
   }
 
+  claim result.is_hinted == (saved.is_hinted and result.plan.has_anyone_sat())
+
   timetable = Timetable(train)
-  Attempt { train, timetable, plan: timetable.blank().with_seats(saved) }
+  plan = timetable.blank().with_seats(saved.seats)
+  Attempt { train, timetable, plan, is_hinted: saved.is_hinted and plan.has_anyone_sat() }
 }
+
+pub fn Attempt.work(self) -> Work { Work { seats: @plan.seats(), is_hinted: @is_hinted } }
 
 pub fn Attempt.wishes(self) -> List<Wish> { @timetable.wishes }
 
@@ -50,6 +66,7 @@ pub fn Attempt.seat(edit self, who: Size, seat: Seat) -> Bool {
   require who < @plan.passengers.size
   claim result == (old @film is none and (old @plan).refusal(who, seat) is none)
   claim if result { is_moved(old @plan, @plan, who, seat) } else { @plan == old @plan }
+  claim @is_hinted == old @is_hinted
 
   var changed = copy @plan
   has_sat = @film is none and changed.seat(who, seat)
@@ -60,17 +77,23 @@ pub fn Attempt.seat(edit self, who: Size, seat: Seat) -> Bool {
 pub fn Attempt.unseat(edit self, who: Size) {
   require who < @plan.passengers.size
   claim if @film is none { is_moved(old @plan, @plan, who, none) }
+  claim if @is_hinted { old @is_hinted }
 
   var changed = copy @plan
   changed.unseat(who)
   @adopt(changed)
 }
 
-pub fn Attempt.clear(edit self) { @adopt(@timetable.blank()) }
+pub fn Attempt.clear(edit self) {
+  claim if @film is none { not @is_hinted }
+
+  @adopt(@timetable.blank())
+}
 
 // Returns whoever has been shown to a seat.
 pub fn Attempt.take_hint(edit self) -> Size? {
   claim (result is none) == is_a_solution(old @plan)
+  claim @is_hinted == (old @is_hinted or result is not none)
   claim if result is some(who) {
     @last_hint is some(given)
       and given.who == who
@@ -98,7 +121,7 @@ pub fn Attempt.take_hint(edit self) -> Size? {
   }
 
   given = try hint.next(@plan, @known_solution(), @timetable.wishes)
-  @adopt(given.plan)
+  @adopt(given.plan, is_hinted: true)
   @last_hint = given
   given.who
 }
@@ -112,45 +135,59 @@ fn Attempt.known_solution(self) -> Plan {
 }
 
 // Each new step comes through here.
-fn Attempt.adopt(edit self, take changed: Plan) {
+fn Attempt.adopt(edit self, take changed: Plan, is_hinted: Bool = false) {
   proved require is_same_puzzle(changed, @plan)
 
   if @film is not none or changed == @plan { return }
-  @history.record(@plan.seats())
-  @plan = changed
+  @history.record(@work())
+  @show(changed, is_hinted)
+}
+
+// Any hint that counted already goes on counting, as does one that comes with these seats.
+fn Attempt.show(edit self, take plan: Plan, is_hinted: Bool) {
+  proved require is_same_puzzle(plan, @plan) and @film is none
+
+  @is_hinted = (@is_hinted or is_hinted) and plan.has_anyone_sat()
+  @plan = plan
 }
 
 pub fn Attempt.undo(edit self) {
-  var seats = @plan.seats()
-  if @film is none and @history.undo(edit seats) { @plan = @timetable.blank().with_seats(seats) }
+  var work = @work()
+  if @film is none and @history.undo(edit work) {
+    @show(@timetable.blank().with_seats(work.seats), work.is_hinted)
+  }
 }
 
 pub fn Attempt.redo(edit self) {
-  var seats = @plan.seats()
-  if @film is none and @history.redo(edit seats) { @plan = @timetable.blank().with_seats(seats) }
+  var work = @work()
+  if @film is none and @history.redo(edit work) {
+    @show(@timetable.blank().with_seats(work.seats), work.is_hinted)
+  }
 }
 
-// Takes up the seats that another tab has saved. The history goes, or Undo would erase that work.
-pub fn Attempt.catch_up(edit self, saved: [Seat?]) {
+// Takes up the work that another tab has saved. The history goes, or Undo would erase that work.
+pub fn Attempt.catch_up(edit self, saved: Work) {
   claim every theirs: Plan {
-    if @film is none and is_same_puzzle(theirs, @plan) and theirs.seats() == saved {
-      @plan == theirs
+    if @film is none and is_same_puzzle(theirs, @plan) and theirs.seats() == saved.seats {
+      @plan == theirs and @is_hinted == (saved.is_hinted and theirs.has_anyone_sat())
     }
   }
 
   // If nothing is saved, as when the browser's storage has been emptied, the work here stays.
-  claim if saved.is_empty() { @plan == old @plan }
+  claim if saved.seats.is_empty() { @plan == old @plan and @is_hinted == old @is_hinted }
 
-  latest = @plan.with_seats(saved)
-  if @film is not none or latest == @plan { return }
+  if @film is not none or saved.seats.size != @plan.passengers.size { return }
+  latest = @plan.with_seats(saved.seats)
+  is_hinted = saved.is_hinted and latest.has_anyone_sat()
+  if latest == @plan and is_hinted == @is_hinted { return }
   @history.clear()
-  @plan = latest
+  (@plan, @is_hinted) = (latest, is_hinted)
 }
 
 // Returns false if the plan isn't solved.
 pub fn Attempt.depart(edit self) -> Bool {
   claim result == is_a_solution(@plan) and result == (@film is not none)
-  claim @plan == old @plan
+  claim @plan == old @plan and @is_hinted == old @is_hinted
 
   @film = Film.of(@plan, @train.service.stops)
   @film is not none

@@ -22,7 +22,7 @@ fn perform(edit attempt: Attempt, step: Step) {
 }
 
 test "Undo and Redo move along a plain list of the plans so far" (steps: List<Step>) {
-  var attempt = Attempt(first, [])
+  var attempt = Attempt(first, Work {})
   var plans: List<Plan> = [attempt.plan], at = 0
   for step in steps {
     perform(edit attempt, step)
@@ -42,8 +42,46 @@ test "Undo and Redo move along a plain list of the plans so far" (steps: List<St
   }
 }
 
+// `counted` says, of each plan that Undo and Redo can reach, whether a hint has counted with it.
+test "a hint counts until the car is empty, and comes back with its seats" (steps: List<Step>) {
+  var attempt = Attempt(first, Work {})
+  var counted: List<Bool> = [false], at = 0
+  for step in steps {
+    (before, did_count) = (attempt.plan.seats(), counted[at])
+    perform(edit attempt, step)
+    if attempt.plan.seats() != before {
+      at += if step == :undo { -1 } else { 1 }
+      if step is not :undo | :redo {
+        counted.truncate(at)
+        counted.push(step == :hint)
+      }
+
+      is_empty = attempt.plan.seats().all(it => it is none)
+      counted[at] = not is_empty and (counted[at] or did_count)
+    }
+
+    expect attempt.is_hinted == counted[at]
+    expect Attempt(first, attempt.work()).is_hinted == counted[at]
+  }
+}
+
+test "another tab's hint is taken up, even if it has left the seats as they were" {
+  seats: List<Seat?> = [seat_at(0, 1), none, none, none]
+  var attempt = Attempt(first, Work { seats })
+  attempt.catch_up(Work { seats, is_hinted: true })
+  expect attempt.is_hinted
+  attempt.catch_up(Work {})
+  expect attempt.is_hinted
+  attempt.catch_up(Work { seats })
+  expect not attempt.is_hinted
+}
+
+test "an empty car that was saved before hints were counted has none" {
+  expect not Attempt(first, Work { seats: [none, none, none, none], is_hinted: true }).is_hinted
+}
+
 test "nothing changes during the journey, and then the work can go on" (steps: List<Step>) {
-  var attempt = Attempt(first, Timetable(first).solution.seats())
+  var attempt = Attempt(first, Work { seats: Timetable(first).solution.seats() })
 
   // This leaves a step to undo and a step to redo.
   for step in [Step.unseat(0), :hint, :clear, :undo] { perform(edit attempt, step) }
@@ -60,7 +98,7 @@ test "nothing changes during the journey, and then the work can go on" (steps: L
 }
 
 test "a hint heads for the same solution as the one before" {
-  var attempt = Attempt(first, [seat_at(0, 1), none, none, none])
+  var attempt = Attempt(first, Work { seats: [seat_at(0, 1), none, none, none] })
   _ = attempt.take_hint()
   goal = copy attempt.last_hint?.goal else panic("there's a hint")
   expect goal != Timetable(first).solution
@@ -73,7 +111,7 @@ test "once the car is cleared, hints stop heading for a solution that misses a w
   timetable = Timetable(first)
   :found(poor) = search.finish(timetable.blank(), 1000, wishes: timetable.wishes, wanted: :missed)
     else panic("the wish can be missed")
-  var attempt = Attempt(first, poor.seats())
+  var attempt = Attempt(first, Work { seats: poor.seats() })
   attempt.unseat(0)
   _ = attempt.take_hint()
   expect attempt.last_hint?.prospect == :lost

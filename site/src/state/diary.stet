@@ -4,11 +4,12 @@ import storage
 import widgets/toasts
 import ../rules/passenger { Seat }
 import ../rules/service { Service, Train }
-import ./attempt { Attempt }
+import ./attempt { Attempt, Work }
 import ./salvage
 
-// Only the seats are kept, since a train's timetable can be made again.
-data Draft { train: Train, seats: List<Seat?> }
+// Only the work is kept, since a train's timetable can be made again. Seats that were saved before
+// hints were counted may have had one.
+data Draft { train: Train, seats: List<Seat?>, is_hinted: Bool = true }
 Draft is Json
 
 // `visited` has the latest train of each service, with the latest of all at the end. `is_salvaged`
@@ -72,18 +73,20 @@ pub fn note_finish(train: Train) {
 }
 
 pub fn save(attempt: Attempt) {
+  Work { seats, is_hinted } = attempt.work()
   write(diary => {
     diary.drafts.retain(it => it.train != attempt.train)
-    diary.drafts.push(Draft { train: attempt.train, seats: attempt.plan.seats() })
+    diary.drafts.push(Draft { train: attempt.train, seats, is_hinted })
   })
 }
 
 // What's saved may be from another version of the page, so each seat has to be allowed afresh.
-pub fn seats_of(train: Train) -> List<Seat?> {
-  @saved.value.drafts.first_where(it => it.train == train)?.seats else []
+pub fn work_on(train: Train) -> Work {
+  draft = @saved.value.drafts.first_where(it => it.train == train) else return Work {}
+  Work { seats: draft.seats, is_hinted: draft.is_hinted }
 }
 
-pub fn restore(train: Train) -> Attempt { Attempt(train, seats_of(train)) }
+pub fn restore(train: Train) -> Attempt { Attempt(train, work_on(train)) }
 
 // A tab that has been asleep may not have heard what the others saved.
 pub fn read_again() { @saved.read_again() }

@@ -51,7 +51,7 @@ pub live refusal: Refusal? = if @hand is some(hand) and hand.hold is :over(seat)
 // A passenger that's held over a seat counts as a step to undo.
 pub live can_undo = @attempt.history.can_undo() or @refusal is not none
 pub live can_redo = @attempt.history.can_redo()
-pub live has_anyone_sat = @plan.passengers.any(it => it.seat is not none)
+pub live has_anyone_sat = @plan.has_anyone_sat()
 
 pub live blockages = access.blockages(@preview)
 pub live is_solved = access.is_solved(@preview)
@@ -178,19 +178,19 @@ pub fn return_to_planning() {
   scrub_to(0)
 }
 
-live saved_seats = diary.seats_of(@train)
+live saved_work = diary.work_on(@train)
 
 // Another tab may be working on the same train. A journey that's playing here isn't cut short.
 task follow_other_tabs {
   run while @film is none
-  restart on @saved_seats
+  restart on @saved_work
 
   catch_up()
 }
 
 fn catch_up() {
   before = @plan.seats()
-  @attempt.catch_up(@saved_seats)
+  @attempt.catch_up(@saved_work)
   if @plan.seats() != before { put_down() }
 }
 
@@ -199,8 +199,8 @@ fn catch_up() {
 fn change<T>(make_change: fn(edit Attempt) -> T) -> T {
   diary.read_again()
   catch_up()
-  before = @plan.seats()
+  before = @attempt.work()
   outcome = make_change(edit @attempt)
-  if @plan.seats() != before { diary.save(@attempt) }
+  if @attempt.work() != before { diary.save(@attempt) }
   outcome
 }
