@@ -7,6 +7,7 @@
 @import "./css/wishes.css";
 @import "./css/desk.css";
 @import "./css/journey.css";
+@import "./css/stars.css";
 @import "./css/help.css";
 @import "./css/narrow.css";
 @import "./css/sideways.css";

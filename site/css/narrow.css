@@ -5,6 +5,12 @@
   .departures small { display: none }
   .departures a { padding-block: 0.4rem }
 
+  /* Stars go under their train or day, so that they take no width. */
+  .departures a, .day { position: relative }
+  .rating.finished { position: absolute; bottom: 0; left: 50%; translate: -50% }
+  .rating.finished svg { width: 0.62rem; height: 0.62rem }
+  .departures a:has(.rating), .day:has(.rating) { padding-block: 0.15rem 0.65rem }
+
   .notice.wordy { gap: 0.4rem; font-size: 0.75rem }
   .notice.wordy p { line-height: 1.15 }
   .notice.wordy button { width: min-content; height: auto; padding: 0.2rem 0.4rem; line-height: 1.1; white-space: normal }
@@ -24,6 +30,7 @@
   .departures a { flex: 1; padding-inline: 0 }
 
   .stage { height: min(94vw, max(58dvh, 17rem)) }
+  .ending { top: 50%; padding: 0.6rem 0.9rem 0.8rem; font-size: 0.88rem; line-height: 1.3 }
 
   .desk { gap: 0.2rem; padding: 0.3rem 0.5rem 0.5rem }
   .notice { padding-inline: 0.4rem; font-size: 0.88rem }

@@ -6,7 +6,7 @@
   min-height: 36rem;
 }
 
-/* Ticks and long days widen the board. The title wraps first, and then the row does. */
+/* Stars and long days widen the board. The title wraps first, and then the row does. */
 .masthead {
   display: flex;
   flex-wrap: wrap;
@@ -22,7 +22,7 @@
 .masthead a { color: inherit; text-decoration: none }
 .masthead a[href]:hover { background: #ffffff1f }
 .masthead :is(a, .help):focus-visible { outline-color: #fdf6e3 }
-.masthead nav svg { width: 1.1rem; height: 1.1rem }
+.days > a svg { width: 1.1rem; height: 1.1rem }
 
 .departures {
   display: flex;
@@ -43,8 +43,6 @@
   a:not([href]) { opacity: 0.35 }
   .day { display: flex; align-items: center; gap: 0.2rem; font-weight: 600; white-space: nowrap }
 }
-
-.finished { display: flex }
 
 main {
   display: grid;

@@ -1,6 +1,7 @@
 import test_tabs { BoundingBox, BrowserTab, css, open_tab, wait }
 import ./player { notice, open_seated, presence, press_keys }
 import ./rules/samples { seat_at }
+import ./rules/search
 import ./rules/service { Service, Train }
 import ./rules/timetable { Timetable }
 
@@ -115,5 +116,38 @@ test "a long wish has room on the desk, on any screen" {
     tab.resize(width, height)
     expect notice(tab).ends_with("to share a square with Brenda (open).")
     expect holds(tab.bounding_box(css(".notice")), tab.bounding_box(css(".notice p")))
+  }
+}
+
+test "the forecast and the paper have room, even if five wishes are missed" {
+  set_time_limit(120s)
+  timetable = Timetable(Train { service: :express, day: 8 })
+  :found(worst) = search.finish(
+    timetable.blank(),
+    100_000,
+    wishes: timetable.wishes,
+    wanted: :missed,
+  ) else panic("they can all be missed")
+  tab = open_seated(timetable.train, worst.seats())
+  tab.set_frame_rate(2)
+  sizes = [(844, 390), (667, 375), (360, 640), (390, 800), (833, 600), (1153, 600)]
+  tab.click(css(".ride", showing: "Hank"))
+  for (width, height) in sizes {
+    tab.resize(width, height)
+    desk = tab.bounding_box(css(".notice"))
+    expect holds(desk, tab.bounding_box(css(".notice p")))
+    expect holds(desk, tab.bounding_box(css(".forecast")))
+  }
+
+  tab.click("Depart")
+  tab.click("Skip to the end")
+  wait(2s)
+  expect tab.has_text(
+    css(".review"),
+    "The wishes of Ken, Trish, Hank, Brenda and Stella were missed.",
+  )
+  for (width, height) in sizes {
+    tab.resize(width, height)
+    expect holds(tab.bounding_box(css(".stage")), tab.bounding_box(css(".ending")))
   }
 }

@@ -65,6 +65,26 @@ pub fn drag_from_slot(tab: BrowserTab, who: Int, x: F64, y: F64) {
   tab.point_at(css("#scene"), x, y)
 }
 
+// Seats a waiting passenger with the keys: it comes in by the door, goes to the top left, and on
+// from there.
+pub fn seat_by_hand(tab: BrowserTab, who: Int, species: Species, seat: Seat) {
+  tab.click(css(".rides li:nth-child({who + 1}) .ride"))
+  cells = seat.cells(species)
+  (left, top) = (cells.map(it => it.x).min() else 0, cells.map(it => it.y).min() else 0)
+  press_keys(tab, "r ".repeat(Int(seat.facing)) + "up ".repeat(4) + "left ".repeat(5))
+  press_keys(tab, "right ".repeat(left) + "down ".repeat(top) + "escape")
+}
+
+// Gives each passenger who's waiting its seat from this list.
+pub fn finish_by_hand(tab: BrowserTab, train: Train, seats: [Seat?]) {
+  for who, passenger in Timetable(train).solution.passengers {
+    seat = seats[who] else continue
+    if tab.count(css(".rides li:nth-child({who + 1}) .seated")) == 0 {
+      seat_by_hand(tab, who, passenger.species, seat)
+    }
+  }
+}
+
 pub fn open_seated(train: Train, seats: [Seat?]) -> BrowserTab {
   tab = open_blank_tab()
   tab.store(

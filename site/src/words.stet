@@ -4,6 +4,7 @@ import ./rules/hint { Hint }
 import ./rules/passenger { Passenger, Ride }
 import ./rules/plan { Plan, Refusal }
 import ./rules/service { Service, Train }
+import ./rules/stars { Stars }
 import ./rules/wish { Kind, Wish }
 
 // The stops are in alphabetical order, so that a letter is enough on a ticket.
@@ -146,4 +147,24 @@ pub fn headline(train: Train, stretch: Int) -> Text {
 pub fn report(plan: Plan, service: Service) -> Text {
   squares = plan.passengers.sum(it => it.cells().size)
   "The {service.departs} carried {plan.passengers.size} commuters today, fitting {squares} squares of dinosaur onto {plan.car.floor().size} squares of floor."
+}
+
+pub fn rating(stars: Stars) -> Text { stars.with_noun("star", "stars") }
+
+// What the paper says of the wishes, and of how to earn more.
+pub fn review(plan: Plan, wishes: [Wish], stars: Stars) -> Text {
+  let_down = wishes.filter(it => it.state(plan) == :missed).map(it => plan.passengers[it.who])
+  verdict = match let_down.size {
+    0 => "Every wish was granted."
+    1 => "{names(let_down)}'s wish was missed."
+    else => "The wishes of {names(let_down)} were missed."
+  }
+
+  advice = match stars {
+    3 => "Three stars, and there are no more to earn."
+    2 => "Two stars. For three, grant every wish."
+    else => "One star. For two, clear the car and take no hint. For three, grant every wish too."
+  }
+
+  "{verdict} {advice}"
 }

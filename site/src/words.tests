@@ -106,3 +106,11 @@ test "every stop has a name, and every stretch of every day a headline" (day: Da
     }
   }
 }
+
+test "the paper names everyone whose wish was missed, and nobody else" {
+  var plan = rex_dot_and_ken()
+  expect plan.seat(0, seat_at(0, 3)) and plan.seat(1, seat_at(3, 1)) and plan.seat(2, seat_at(5, 1))
+  wishes = [0, 1, 2].map(who => Wish { who, kind: :corner })
+  expect review(plan, wishes, 2)
+    == "The wishes of Dot and Ken were missed. Two stars. For three, grant every wish."
+}

@@ -7,6 +7,7 @@ import ../rules/hint { Hint, can_grant, is_truthful, leads_to, solves }
 import ../rules/passenger { Seat }
 import ../rules/plan { Plan, is_moved, is_same_puzzle }
 import ../rules/service { Train }
+import ../rules/stars { Stars }
 import ../rules/timetable { Timetable }
 import ../rules/wish { Wish, grants_all }
 
@@ -191,6 +192,11 @@ pub fn Attempt.depart(edit self) -> Bool {
 
   @film = Film.of(@plan, @train.service.stops)
   @film is not none
+}
+
+// What the departure has earned. Until the train has left, that's nothing.
+pub fn Attempt.earnings(self) -> Stars {
+  if @film is none { 0 } else { stars.earned(@plan, @wishes(), @is_hinted) }
 }
 
 pub fn Attempt.return_to_planning(edit self) { @film = none }

@@ -4,6 +4,7 @@ import storage
 import widgets/toasts
 import ../rules/passenger { Seat }
 import ../rules/service { Service, Train }
+import ../rules/stars { Stars }
 import ./attempt { Attempt, Work }
 import ./salvage
 
@@ -14,6 +15,9 @@ Draft is Json
 
 // `visited` has the latest train of each service, with the latest of all at the end. `is_salvaged`
 // is true from when some of the record can't be read until it's saved again.
+//
+// `finished` has a train once for each star of its best. So an old tick is one star, and a tab that
+// still has the old page keeps the stars when it saves, where it would drop a new field.
 data Diary {
   visited: List<Train> = [],
   drafts: List<Draft> = [],
@@ -55,7 +59,8 @@ fn write(make_change: pure fn(edit Diary)) {
 }
 
 pub live last_train = @saved.value.visited.last() else Train { service: :dawn, day: 1 }
-pub live finished = @saved.value.finished
+
+pub fn best(train: Train) -> Stars { stars.best(@saved.value.finished, train) }
 
 pub fn latest(service: Service) -> Train {
   @saved.value.visited.first_where(it => it.service == service) else Train { service, day: 1 }
@@ -68,8 +73,9 @@ pub fn note_visit(train: Train) {
   })
 }
 
-pub fn note_finish(train: Train) {
-  write(diary => if not diary.finished.has(train) { diary.finished.push(train) })
+pub fn note_finish(attempt: Attempt) {
+  (train, earned) = (attempt.train, attempt.earnings())
+  write(diary => stars.award(edit diary.finished, train, earned))
 }
 
 pub fn save(attempt: Attempt) {

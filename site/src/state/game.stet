@@ -6,6 +6,7 @@ import ../rules/hint { Hint }
 import ../rules/passenger { Seat }
 import ../rules/plan { Plan, Refusal, is_same_puzzle }
 import ../rules/service { Train }
+import ../rules/stars
 import ../rules/wish { Wish }
 import ./address
 import ./attempt { Attempt }
@@ -55,6 +56,10 @@ pub live has_anyone_sat = @plan.has_anyone_sat()
 
 pub live blockages = access.blockages(@preview)
 pub live is_solved = access.is_solved(@preview)
+
+// What the seating would earn, and what it has earned once the train has left.
+pub live forecast = stars.earned(@preview, @wishes, @attempt.is_hinted)
+pub live earnings = @attempt.earnings()
 
 pub fn stretch_of(blockage: Blockage) -> Int {
   blockage.errand.stretch(@plan.passengers[blockage.who].ride)
@@ -165,11 +170,11 @@ pub fn redo() {
   put_down()
 }
 
-// Returns false if the plan isn't solved.
+// Returns false if the plan isn't solved. Another tab may have moved someone, or taken a hint.
 pub fn depart() -> Bool {
   put_down()
-  if not @attempt.depart() { return false }
-  diary.note_finish(@train)
+  if not change((edit it) => it.depart()) { return false }
+  diary.note_finish(@attempt)
   true
 }
 

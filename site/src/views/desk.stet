@@ -5,6 +5,7 @@ import ../rules/hint { Hint }
 import ../state/commands
 import ../state/game
 import ../words
+import ./rating { Rating }
 
 // More letters than this may need a third line on a narrow screen.
 const long_advice = 80
@@ -24,6 +25,9 @@ pub view Desk() {
           </button>
         }
       }
+      if game.is_solved {
+        <div id="forecast" class="forecast">"Would earn " <Rating stars={game.forecast}/></div>
+      }
     </div>
     <div class="tools">
       <Tool action={:turn} icon={icons.rotate_cw} label="Turn" is_ready={game.hand is not none}/>
@@ -37,7 +41,12 @@ pub view Desk() {
       <Tool action={:redo} icon={icons.redo_2} label="Redo" is_ready={game.can_redo}/>
       <Tool action={:clear} icon={icons.eraser} label="Clear" is_ready={game.has_anyone_sat}/>
       <Tool action={:hint} icon={icons.lightbulb} label="Hint" is_ready={not game.is_solved}/>
-      <button class="primary onward" disabled={not game.is_solved} on.click={commands.run(:depart)}>
+      <button
+        class="primary onward"
+        disabled={not game.is_solved}
+        aria-describedby={if game.is_solved { "forecast" }}
+        on.click={commands.run(:depart)}
+      >
         "Depart" <Icon name={icons.arrow_right}/>
       </button>
     </div>

@@ -5,6 +5,7 @@ import widgets/shortcuts
 import ../rules/wish { Kind }
 import ../state/commands
 import ../words
+import ./rating { Rating }
 import ./wishes { Bullet }
 
 pub view HelpButton() {
@@ -35,7 +36,7 @@ pub view HelpButton() {
         </div>
         <shortcuts.Sheet commands={commands.all}/>
       </div>
-      <div class="columns"><AboutWishes/></div>
+      <div class="columns"><AboutWishes/><AboutStars/></div>
     </dialog.Dialog>
   }
 }
@@ -60,6 +61,19 @@ view AboutWishes() {
       "Touching means side to side. A wish is open, with a dashed rim, until everyone it concerns is seated. "
       "Then it's granted, with a tick, or missed, with a cross. "
       "A train's wishes can all be granted together, but it can leave without."
+    </p>
+  </section>
+}
+
+view AboutStars() {
+  <section>
+    <h3>"Stars"</h3>
+    <p><Rating stars={1}/> " for departing, if a hint counts."</p>
+    <p><Rating stars={2}/> " if no hint counts."</p>
+    <p><Rating stars={3}/> " if no hint counts, and every wish is granted."</p>
+    <p>
+      "A hint counts until the car is next empty, even if you undo it. It comes back with any seats that Undo or Redo brings back. "
+      "Each puzzle keeps its best."
     </p>
   </section>
 }

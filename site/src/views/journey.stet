@@ -10,6 +10,7 @@ import ../state/address
 import ../state/game
 import ../state/playback
 import ../words
+import ./rating { Rating }
 
 pub view JourneyScene(film: Film) {
   live plan = film.plan
@@ -48,6 +49,8 @@ view Ending(film: Film) {
     <p class="paper-name">"The Daily Fossil"</p>
     <h2>"Everyone gets to work"</h2>
     <p>{words.report(film.plan, game.train.service)}</p>
+    <Rating stars={game.earnings}/>
+    <p class="review">{words.review(film.plan, game.wishes, game.earnings)}</p>
   </section>
 }
 

@@ -5,6 +5,7 @@ import ../state/address
 import ../state/diary
 import ../state/game
 import ./help { HelpButton }
+import ./rating { Rating }
 
 pub view Masthead() {
   <header class="masthead">
@@ -14,7 +15,7 @@ pub view Masthead() {
     </nav>
     <nav class="days" aria-label="Days">
       <DayLink train={game.train.days_later(-1)} label="Previous day" icon={icons.chevron_left}/>
-      <span class="day">"Day {game.train.day}" <Tick train={game.train}/></span>
+      <span class="day">"Day {game.train.day}" <Best train={game.train}/></span>
       <DayLink train={game.train.days_later(1)} label="Next day" icon={icons.chevron_right}/>
     </nav>
     <HelpButton/>
@@ -26,7 +27,7 @@ view Departure(service: Service) {
   live train = if @is_current { game.train } else { diary.latest(service) }
 
   <a href={address.of(@train)} aria-current={if @is_current { "page" }}>
-    <b>{service.departs} <Tick train={@train}/></b>
+    <b>{service.departs} <Best train={@train}/></b>
     <small>{service.title}</small>
   </a>
 }
@@ -35,8 +36,8 @@ view DayLink(train: Train?, label: Str, icon: icons.Drawing) {
   <a href={train.map(address.of)} aria-label={label}><Icon name={icon}/></a>
 }
 
-view Tick(train: Train) {
-  if diary.finished.has(train) {
-    <span class="finished" role="img" aria-label="finished"><Icon name={icons.check}/></span>
-  }
+view Best(train: Train) {
+  live stars = diary.best(train)
+
+  if @stars > 0 { <Rating class="finished" stars={@stars}/> }
 }
