@@ -20,8 +20,8 @@
 }
 
 .masthead a { color: inherit; text-decoration: none }
-.masthead a[href]:hover { background: #ffffff1f }
-.masthead :is(a, .help):focus-visible { outline-color: #fdf6e3 }
+.masthead :is(a[href], .day):hover { background: #ffffff1f }
+.masthead :is(a, .day, .help):focus-visible { outline-color: #fdf6e3 }
 .days > a svg { width: 1.1rem; height: 1.1rem }
 
 .departures {
@@ -42,6 +42,7 @@
   a { display: grid; place-content: center; width: 2.1rem; height: 2.1rem; border-radius: 0.5rem }
   a:not([href]) { opacity: 0.35 }
   .day { display: flex; align-items: center; gap: 0.2rem; font-weight: 600; white-space: nowrap }
+  .day { min-height: 2.1rem; border-radius: 0.5rem; color: inherit; text-decoration: underline dotted; text-underline-offset: 0.2em }
 }
 
 main {

@@ -38,6 +38,19 @@
   .thumbnail { max-height: 2.2rem }
   .ride { gap: 0.1rem; font-size: 0.72rem }
 
+  /* The season ticket's table has the full height too. */
+  .season-ticket[open] {
+    grid-template: "entries header" auto "entries pages" auto "entries field" minmax(0, 1fr) / minmax(0, 1fr) 14rem;
+    width: min(46rem, 100vw - 1rem);
+    padding-block: 0.4rem;
+
+    > header { flex-wrap: wrap; gap: 0; justify-content: space-between }
+    .total { order: 1; width: 100% }
+    > form { align-self: start }
+  }
+
+  .season-ticket .entries a { height: 1.8rem }
+
   /* A toast lies over the rides, and leaves the floor and the buttons clear. */
   .toasts { --toasts-inset: auto 0.4rem 6.4rem auto; max-width: 19rem }
 }

@@ -151,3 +151,24 @@ test "the forecast and the paper have room, even if five wishes are missed" {
     expect holds(tab.bounding_box(css(".stage")), tab.bounding_box(css(".ending")))
   }
 }
+
+test "all fifty of the season ticket's entries show on a phone, with its pages and its field" {
+  set_time_limit(120s)
+  (width, height) = each((667, 375), (390, 800))
+  tab = open_tab("/?train=rush&day=37")
+  tab.resize(width, height)
+  tab.click("Day 37")
+  tab.type("Go to day", "soon")
+  tab.click("Go")
+  wait(1s)
+  window = BoundingBox { x: 0.0, y: 0.0, width: F64(width), height: F64(height) }
+  (table, entries) = (tab.bounding_box(css(".entries")), tab.bounding_boxes(css(".entries a")))
+  expect holds(window, table) and entries.size == 50
+  expect entries.all(it => holds(table, it) and it.width >= 28.0 and it.height >= 28.0)
+  for box in tab.bounding_boxes(css(".season-ticket :is(button, input, p)")) {
+    expect holds(window, box) and not box.overlaps(table)
+  }
+
+  tab.click("Extinction Express, day 40: not begun")
+  expect tab.address() == "/?train=express&day=40"
+}

@@ -149,7 +149,11 @@ pub fn report(plan: Plan, service: Service) -> Text {
   "The {service.departs} carried {plan.passengers.size} commuters today, fitting {squares} squares of dinosaur onto {plan.car.floor().size} squares of floor."
 }
 
-pub fn rating(stars: Stars) -> Text { stars.with_noun("star", "stars") }
+pub fn rating(stars: Int) -> Text { stars.with_noun("star", "stars") }
+
+pub fn progress(stars: Stars, is_begun: Bool) -> Text {
+  if stars > 0 { rating(stars) } else if is_begun { "begun" } else { "not begun" }
+}
 
 // What the paper says of the wishes, and of how to earn more.
 pub fn review(plan: Plan, wishes: [Wish], stars: Stars) -> Text {

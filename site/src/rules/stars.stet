@@ -19,6 +19,12 @@ pub fn earned(plan: Plan, wishes: [Wish], is_hinted: Bool) -> Stars {
 // `awards` has a train once for each star of its best.
 pub fn best(awards: [Train], train: Train) -> Stars { min(awards.count(it => it == train), 3) }
 
+pub fn total(awards: [Train]) -> Int {
+  var counts = Map<Train, Int>()
+  for train in awards { counts.get_or_insert(train, 0) += 1 }
+  counts.values().sum(count => min(count, 3))
+}
+
 pub fn award(edit awards: List<Train>, train: Train, stars: Stars) {
   claim best(awards, train) == max(best(old awards, train), stars)
 
@@ -35,6 +41,6 @@ test "a puzzle keeps its best, whatever comes after" {
   var awards: List<Train> = [tomorrow]
   for (stars, kept) in [(0, 0), (2, 2), (1, 2), (2, 2), (3, 3), (1, 3)] {
     award(edit awards, today, stars)
-    expect best(awards, today) == kept and best(awards, tomorrow) == 1
+    expect best(awards, today) == kept and best(awards, tomorrow) == 1 and total(awards) == kept + 1
   }
 }

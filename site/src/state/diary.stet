@@ -62,6 +62,8 @@ pub live last_train = @saved.value.visited.last() else Train { service: :dawn, d
 
 pub fn best(train: Train) -> Stars { stars.best(@saved.value.finished, train) }
 
+pub fn total_stars() -> Int { stars.total(@saved.value.finished) }
+
 pub fn latest(service: Service) -> Train {
   @saved.value.visited.first_where(it => it.service == service) else Train { service, day: 1 }
 }

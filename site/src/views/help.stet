@@ -73,7 +73,7 @@ view AboutStars() {
     <p><Rating stars={3}/> " if no hint counts, and every wish is granted."</p>
     <p>
       "A hint counts until the car is next empty, even if you undo it. It comes back with any seats that Undo or Redo brings back. "
-      "Each puzzle keeps its best."
+      "Each puzzle keeps its best. Choose the day's number to see them all on your season ticket."
     </p>
   </section>
 }

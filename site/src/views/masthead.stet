@@ -6,8 +6,11 @@ import ../state/diary
 import ../state/game
 import ./help { HelpButton }
 import ./rating { Rating }
+import ./season_ticket { SeasonTicket }
 
 pub view Masthead() {
+  var shows_ticket = false
+
   <header class="masthead">
     <h1>"The Dinosaur Commute"</h1>
     <nav class="departures" aria-label="Trains">
@@ -15,11 +18,19 @@ pub view Masthead() {
     </nav>
     <nav class="days" aria-label="Days">
       <DayLink train={game.train.days_later(-1)} label="Previous day" icon={icons.chevron_left}/>
-      <span class="day">"Day {game.train.day}" <Best train={game.train}/></span>
+      <button
+        class="day plain"
+        title="Season ticket"
+        aria-haspopup="dialog"
+        on.click={@shows_ticket = true}
+      >
+        "Day {game.train.day}" <Best train={game.train}/>
+      </button>
       <DayLink train={game.train.days_later(1)} label="Next day" icon={icons.chevron_right}/>
     </nav>
     <HelpButton/>
   </header>
+  if @shows_ticket { <SeasonTicket on.close={@shows_ticket = false}/> }
 }
 
 view Departure(service: Service) {
