@@ -3,7 +3,7 @@
 import ./access { can_work, finishes, is_a_solution }
 import ./plan { Plan, is_same_puzzle }
 import ./search { Outcome }
-import ./wish { Wish, grants_all }
+import ./wish { Wish, are_all, grants_all }
 
 // Whether the seats so far can be finished with every wish granted.
 pub type Prospect = grantable | lost | unsure
@@ -34,7 +34,7 @@ pub spec fn solves(goal: Plan, plan: Plan) -> Bool {
 }
 
 pub spec fn can_grant(plan: Plan, wishes: [Wish]) -> Bool {
-  any goal: Plan { finishes(goal, plan) and grants_all(goal, wishes) }
+  any goal: Plan { finishes(goal, plan) and are_all(wishes, :granted, goal) }
 }
 
 // Everyone who's seated so far is where the goal has them.
@@ -114,7 +114,15 @@ pub fn next(plan: Plan, known: Plan, wishes: [Wish]) -> Hint? {
 
   // Somebody must be waiting, or else the plan would be solved.
   proof access.only_cells_matter(goal, plan)
-  step_toward(plan, Course { ..course, is_sure: true }, try bulkiest_waiting(plan))
+  hint = step_toward(plan, Course { ..course, is_sure: true }, try bulkiest_waiting(plan))
+
+  // The new seat is on the way to the goal, and opens no way that wasn't open before.
+  prove if solves(known, plan) { finishes(hint.goal, hint.plan) }
+  prove every other: Plan {
+    if solves(known, plan) and finishes(other, hint.plan) { finishes(other, plan) }
+  }
+
+  hint
 }
 
 // Gives one passenger the seat that it has in the goal, and sends back whoever is in its way.
@@ -162,7 +170,7 @@ fn choose_course(plan: Plan, known: Plan, wishes: [Wish]) -> Course {
   claim if not result.is_sure { any_solution(plan, known) is :gave_up }
   claim if result.prospect == :lost { not can_grant(plan, wishes) }
   claim if solves(known, plan) and result.prospect == :grantable {
-    finishes(result.goal, plan) and grants_all(result.goal, wishes)
+    finishes(result.goal, plan) and are_all(wishes, :granted, result.goal)
   }
 
   plain = any_solution(plan, known)

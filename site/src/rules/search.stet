@@ -1,21 +1,18 @@
 // Finds out whether the seats so far can work, by trying every way to seat the rest.
 import ./access { finishes, is_a_solution, is_open, reaches_a_door }
 import ./aisle { ends_beside }
-import ./car { Car }
 import ./grid { Cell }
 import ./passenger { Passenger, Ride }
 import ./plan { Plan }
 import ./seats
 import ./squares { Squares, has, overlap }
-import ./wish { Kind, State, Wish, are_all }
+import ./ties { body }
+import ./wish { State, Wish, are_all }
 
 pub type Outcome<T> = found(T) | hopeless | gave_up
 
-// The car, as the search sees it.
-data Room { floor: Squares, doormats: Squares, stretches: Int, ties: List<Tie> }
-
-// A wish that names someone, as it binds one of the two once the other has sat down.
-data Tie { first: Size, second: Size, kind: Kind, is_met: Bool }
+// The car as the search sees it, and what's wanted of the wishes.
+data Room { floor: Squares, doormats: Squares, stretches: Int, wishes: List<Wish>, wanted: State }
 
 // A passenger, and where it might still sit. `taken` is empty until one of those is tried.
 data Rider { ride: Ride, bulk: Int, choices: List<Squares>, taken: Squares = 0 }
@@ -31,7 +28,7 @@ pub fn finish(
   wishes: [Wish] = [],
   wanted: State = :granted,
 ) -> Outcome<Plan> {
-  require squares.has_room_for(plan.car)
+  require squares.has_room_for(plan.car) and wanted != :open
   claim if result is :found(solution) {
     finishes(solution, plan) and are_all(wishes, wanted, solution)
   }
@@ -44,31 +41,30 @@ pub fn finish(
     floor: squares.of(plan.car.floor()),
     doormats: squares.of(plan.car.doormats()),
     stretches: plan.passengers.map(it => it.ride.leaves).max() else 0,
-    ties: ties_of(wishes, wanted),
+    wishes,
+    wanted,
   }
 
-  riders = List.filled_by(plan.passengers.size, who => {
-    content(rider_for(plan, who), who, plan.car, wishes, wanted)
-  })
+  riders = List.filled_by(plan.passengers.size, who => rider_for(plan, who, wishes, wanted))
 
   // No solution has been ruled out at the start.
   prove every goal: Plan {
     if finishes(goal, plan) and are_all(wishes, wanted, goal) { allows(room, riders, goal) }
+  } by {
+    ties.squares_agree(wishes, wanted, goal)
   }
 
   var effort = Effort { tries_left: tries, dead_ends: List.filled(riders.size, 0) }
   match fill(room, riders, edit effort) {
     :found(bodies) => {
       solution = seated_on(plan, bodies)
-      if not are_all(wishes, wanted, solution) { panic("the search heeds the wishes") }
+      if wishes.any(it => it.state(solution) != wanted) { panic("the search heeds the wishes") }
       :found(solution)
     }
     :hopeless => :hopeless
     :gave_up => :gave_up
   }
 }
-
-fn body(passenger: Passenger) -> Squares { squares.of(passenger.cells()) }
 
 // This solution hasn't been ruled out. Each step of the search keeps that true of any solution that
 // agrees with the step, so if they all come to nothing, there was none.
@@ -78,7 +74,7 @@ spec fn allows(room: Room, riders: [Rider], goal: Plan) -> Bool {
     and room.floor == squares.of(goal.car.floor())
     and room.doormats == squares.of(goal.car.doormats())
     and riders.size == goal.passengers.size
-    and (every tie in room.ties { tie.holds_in(goal) })
+    and ties.are_kept(room.wishes, room.wanted, goal)
     and every who, rider in riders { rider.allows(goal.passengers[who]) }
 }
 
@@ -109,10 +105,12 @@ fn options(plan: Plan, who: Size) -> List<Passenger> {
   open.map(seat => passenger.at(seat))
 }
 
-fn rider_for(plan: Plan, who: Size) -> Rider {
+fn rider_for(plan: Plan, who: Size, wishes: [Wish], wanted: State) -> Rider {
   require who < plan.passengers.size
   claim every goal: Plan {
-    if finishes(goal, plan) { result.allows(goal.passengers[who]) }
+    if finishes(goal, plan) and ties.are_kept(wishes, wanted, goal) {
+      result.allows(goal.passengers[who])
+    }
   }
 
   bodies = options(plan, who).map(body)
@@ -134,42 +132,11 @@ fn rider_for(plan: Plan, who: Size) -> Rider {
     if not choices.has(choice) { choices.push(choice) }
   }
 
-  Rider { ride: plan.passengers[who].ride, bulk: plan.passengers[who].bulk(), choices }
-}
-
-// Keeps just the choices that suit this rider's wish for a corner or a snack, if it has one.
-fn content(take rider: Rider, who: Size, car: Car, wishes: [Wish], wanted: State) -> Rider {
-  for wish in wishes {
-    if wish.who != who or wish.named is not none { continue }
-    spots = squares.of(car.floor().filter(cell => wish.kind.is_met(car, [cell], [])))
-    rider.choices.retain(it => overlap(it, spots) == (wanted == :granted))
+  Rider {
+    ride: plan.passengers[who].ride,
+    bulk: plan.passengers[who].bulk(),
+    choices: ties.in_the_car(choices, who, plan.car, wishes, wanted),
   }
-
-  rider
-}
-
-fn ties_of(wishes: [Wish], wanted: State) -> List<Tie> {
-  var ties = List<Tie>()
-  for wish in wishes {
-    named = wish.named else continue
-    tie = Tie { first: wish.who, second: named, kind: wish.kind, is_met: wanted == :granted }
-    ties.push(tie)
-    ties.push(Tie { ..tie, first: named, second: wish.who })
-  }
-
-  ties
-}
-
-fn Tie.holds(self, one: Squares, other: Squares) -> Bool {
-  @is_met == match @kind {
-    :chat => squares.touch(one, other)
-    :peace => not squares.touch(one, other)
-    else => overlap(one, other)
-  }
-}
-
-spec fn Tie.holds_in(self, goal: Plan) -> Bool {
-  @holds(body(goal.passengers[@first]), body(goal.passengers[@second]))
 }
 
 // What the search finds isn't trusted, but is checked by the rules themselves.
@@ -239,12 +206,6 @@ fn narrowed(room: Room, riders: [Rider], who: Size, choice: Squares) -> List<Rid
 
   var seated = List.filled_by(riders.size, whom => riders[whom])
   seated[who] = Rider { ..riders[who], choices: [choice], taken: choice }
-  for tie in room.ties {
-    if tie.first == who {
-      seated[tie.second].choices.retain(it => tie.holds(choice, it))
-    }
-  }
-
   prove every goal: Plan {
     if allows(room, riders, goal) and body(goal.passengers[who]) == choice {
       allows(room, seated, goal)
@@ -255,12 +216,13 @@ fn narrowed(room: Room, riders: [Rider], who: Size, choice: Squares) -> List<Rid
   List.filled_by(seated.size, whom => trimmed(room, seated, whom, who, reach))
 }
 
-// One rider, with just the choices that keep clear of the newcomer, and are within reach of a door
-// when it boards and when it leaves.
+// One rider, with just the choices that keep clear of the newcomer, suit any wish between the two,
+// and are within reach of a door when it boards and when it leaves.
 fn trimmed(room: Room, riders: [Rider], whom: Size, newcomer: Size, reach: [Squares]) -> Rider {
   require whom < riders.size and newcomer < riders.size
   claim every goal: Plan {
     if allows(room, riders, goal)
+        and riders[newcomer].taken == body(goal.passengers[newcomer])
         and (every stretch, near in reach { is_near(goal, stretch, near) }) {
       result.allows(goal.passengers[whom])
     }
@@ -273,11 +235,10 @@ fn trimmed(room: Room, riders: [Rider], whom: Size, newcomer: Size, reach: [Squa
     if allows(room, riders, goal) { not overlap(body(goal.passengers[whom]), lost) }
   }
 
+  clear = rider.choices.filter(it => not overlap(it, lost) and overlap(it, on) and overlap(it, off))
   Rider {
     ..rider,
-    choices: rider.choices.filter(
-      it => not overlap(it, lost) and overlap(it, on) and overlap(it, off)
-    ),
+    choices: ties.beside(clear, whom, newcomer, other.taken, room.wishes, room.wanted),
   }
 }
 

@@ -2,6 +2,7 @@ import random
 import ./samples { seat_at }
 import ./service { Day, Service, Train }
 import ./timetable { Timetable }
+import ./wish { Kind }
 
 // This tries every free seat for each waiting passenger in turn, and has none of the search's
 // tricks.

@@ -2,14 +2,14 @@
 import ./access { is_a_solution }
 import ./plan { Plan }
 import ./service { Train }
-import ./wish { Wish, grants_all }
+import ./wish { Wish, are_all, grants_all }
 
 pub type Stars = Int where 0 <= it <= 3
 
 pub fn earned(plan: Plan, wishes: [Wish], is_hinted: Bool) -> Stars {
   claim (result >= 1) == is_a_solution(plan)
   claim (result >= 2) == (is_a_solution(plan) and not is_hinted)
-  claim (result == 3) == (result >= 2 and every wish in wishes { wish.state(plan) == :granted })
+  claim (result == 3) == (result >= 2 and are_all(wishes, :granted, plan))
 
   if not access.is_solved(plan) { return 0 }
   if is_hinted { return 1 }

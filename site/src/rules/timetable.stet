@@ -8,7 +8,7 @@ import ./plan { Plan }
 import ./seats
 import ./service { Service, Train }
 import ./species { Species }
-import ./wish { Wish, grants_all }
+import ./wish { Wish, are_all }
 import ./wishing { are_proper }
 
 // The third rule: every timetable comes from a seating that keeps the other two.
@@ -20,7 +20,7 @@ pub type Timetable {
   claim is_a_solution(@solution)
   claim suits(@solution, @train.service)
   // Some solution grants all of the wishes together.
-  claim grants_all(@solution, @wishes) and are_proper(@wishes, @solution)
+  claim are_all(@wishes, :granted, @solution) and are_proper(@wishes, @solution)
 
 // The car is this service's, nobody rides past the end of its line, and nobody is aboard twice.
 spec fn suits(plan: Plan, service: Service) -> Bool {

@@ -15,10 +15,7 @@ pub type State = open | granted | missed
 
 // Only the seats count, so it's the same whichever stretch is showing.
 pub fn Wish.state(self, plan: Plan) -> State {
-  spec is_anyone_waiting = plan.passengers[@who].seat is none
-    or (@named is some(whom) and plan.passengers[whom].seat is none)
-  claim (result == :open) == is_anyone_waiting
-  claim (result == :granted) == (not is_anyone_waiting and is_fulfilled(self, plan))
+  claim every state: State { (result == state) == @has_state(state, plan) }
 
   (wisher, other) = (plan.passengers[@who], plan.passengers[@named else @who])
   if wisher.seat is none or other.seat is none { return :open }
@@ -63,8 +60,22 @@ spec fn is_fulfilled(wish: Wish, plan: Plan) -> Bool {
   }
 }
 
-pub fn are_all(wishes: [Wish], state: State, plan: Plan) -> Bool {
-  wishes.all(it => it.state(plan) == state)
+pub spec fn Wish.has_state(self, state: State, plan: Plan) -> Bool {
+  whom = @named else @who
+  if max(@who, whom) >= plan.passengers.size { return false }
+  if plan.passengers[@who].seat is none or plan.passengers[whom].seat is none {
+    return state == :open
+  }
+
+  state == if is_fulfilled(self, plan) { :granted } else { :missed }
 }
 
-pub fn grants_all(plan: Plan, wishes: [Wish]) -> Bool { are_all(wishes, :granted, plan) }
+pub spec fn are_all(wishes: [Wish], state: State, plan: Plan) -> Bool {
+  every wish in wishes { wish.has_state(state, plan) }
+}
+
+pub fn grants_all(plan: Plan, wishes: [Wish]) -> Bool {
+  claim result == are_all(wishes, :granted, plan)
+
+  wishes.all(it => it.state(plan) == :granted)
+}

@@ -3,7 +3,7 @@
 import random { Rng }
 import ./plan { Plan }
 import ./search
-import ./wish { Kind, Wish, grants_all }
+import ./wish { Kind, Wish, are_all }
 
 // Each wish is from a different commuter and makes sense for its ride, and no two name each other.
 pub spec fn are_proper(wishes: [Wish], plan: Plan) -> Bool {
@@ -24,10 +24,17 @@ fn conflict(one: Wish, other: Wish) -> Bool {
 }
 
 pub fn choose(solution: Plan, count: Int, edit rng: Rng) -> List<Wish> {
-  claim grants_all(solution, result) and are_proper(result, solution)
+  claim are_all(result, :granted, solution) and are_proper(result, solution)
 
   var chosen = List<Wish>(), left = granted_by(solution)
   for _ in 0..count {
+    invariant are_all(chosen, :granted, solution) and are_proper(chosen, solution)
+    invariant every wish in left {
+      wish.has_state(:granted, solution)
+        and is_fitting(wish, solution)
+        and every other in chosen { not conflict(wish, other) }
+    }
+
     // Each kind gets the same chance, though there are many more ways to have peace than a snack.
     var kinds = Kind.all.map(it => it)
     rng.shuffle(edit kinds)
@@ -46,7 +53,7 @@ pub fn choose(solution: Plan, count: Int, edit rng: Rng) -> List<Wish> {
 
 fn granted_by(solution: Plan) -> List<Wish> {
   claim every wish in result {
-    wish.state(solution) == :granted and is_fitting(wish, solution)
+    wish.has_state(:granted, solution) and is_fitting(wish, solution)
   }
 
   var all = List<Wish>()

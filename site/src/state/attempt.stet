@@ -9,7 +9,7 @@ import ../rules/plan { Plan, is_moved, is_same_puzzle }
 import ../rules/service { Train }
 import ../rules/stars { Stars }
 import ../rules/timetable { Timetable }
-import ../rules/wish { Wish, grants_all }
+import ../rules/wish { Wish, are_all, grants_all }
 
 // The seats, and whether a hint counts with them.
 pub data Work { seats: List<Seat?> = [], is_hinted: Bool = false }
@@ -121,6 +121,11 @@ pub fn Attempt.take_hint(edit self) -> Size? {
     can_grant(@plan, @wishes())
   }
 
+  // A wish is only given up for lost if it was, and still is unless somebody has been moved.
+  claim if result is not none and @last_hint is some(told) and told.prospect == :lost {
+    not can_grant(old @plan, @wishes()) and (told.was_seated or not can_grant(@plan, @wishes()))
+  }
+
   given = try hint.next(@plan, @known_solution(), @timetable.wishes)
   @adopt(given.plan, is_hinted: true)
   @last_hint = given
@@ -196,6 +201,10 @@ pub fn Attempt.depart(edit self) -> Bool {
 
 // What the departure has earned. Until the train has left, that's nothing.
 pub fn Attempt.earnings(self) -> Stars {
+  claim (result >= 1) == (@film is not none and is_a_solution(@plan))
+  claim (result >= 2) == (result >= 1 and not @is_hinted)
+  claim (result == 3) == (result >= 2 and are_all(@timetable.wishes, :granted, @plan))
+
   if @film is none { 0 } else { stars.earned(@plan, @wishes(), @is_hinted) }
 }
 
