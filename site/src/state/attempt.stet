@@ -127,6 +127,9 @@ pub fn Attempt.take_hint(edit self) -> Size? {
   }
 
   given = try hint.next(@plan, @known_solution(), @timetable.wishes)
+
+  // A hint always gives someone a new seat, so it's a step, and the car isn't empty after it.
+  prove given.plan != @plan and given.plan.passengers[given.who].seat is not none
   @adopt(given.plan, is_hinted: true)
   @last_hint = given
   given.who
