@@ -17,7 +17,8 @@ only been tried in Chromium.
 - **Turn** it with a second tap, a right click or R. During a drag, a second finger turns it too.
 - **Scrub** along the line above the timetable to see who is aboard when. The floor that leads to a
   door is lit. The count of those seated is of the whole train.
-- **Depart** once everyone has a seat and nobody is boxed in.
+- **Choose** a commuter that has a mark to read its wish. They're all listed under the rides too.
+- **Depart** once everyone has a seat and nobody is boxed in. The desk shows the stars that it would earn.
 
 It can all be done from the keyboard, and the question mark lists the keys.
 
@@ -26,11 +27,12 @@ squares. If none has, the conductor says that these seats can't work, and moves 
 within two seconds, it gives up after trying 100,000 seats, and may then move someone while saying that
 it isn't sure. That may happen for at most one in a hundred first seats of the Express's large commuters
 (squares times stretches, 12 or more). On days 1 to 60 it happens for none of the 7,997. The limit counts
-seats and not time, so every device gives the same hint. The longest takes about half a second on a
+seats and not time, so every device gives the same hint. The longest takes up to about half a second on a
 desktop, so a device that's over four times slower may need more than two.
 
 On a phone that's on its side, the scene and the controls show at once, with floor squares at least 28
-pixels wide from 667 by 375 up. Only the list of rides scrolls, and the rules are left to the help.
+pixels wide from 667 by 375 up. Only the list of rides and wishes scrolls, and the rules are left to the
+help.
 
 There are five trains, with 4 to 12 commuters, and each has a new puzzle for every numbered day. The
 address names the puzzle, so a link shares it. The browser remembers each train's seats. Tabs that
@@ -85,7 +87,10 @@ showing. Wishes never refuse a seat or hold up Depart.
 
 If the seats so far can be finished with every wish granted, a hint keeps that possible. If they can be
 finished only by missing one, it still moves nobody, and the conductor says that not every wish can be
-granted from here. If it can't tell in time, it says that it isn't sure about the wishes.
+granted from here. If it can't tell in time, it says that it isn't sure about the wishes. That search
+has 20,000 seats of its own, and may leave it unsure for at most one in twenty of the Express first seats
+above. On days 1 to 60 it does for 2 of the 7,997. A hint that has to move someone tries to bring every
+wish back within reach, but doesn't promise to.
 
 A departure earns one star if a hint counts, two if none does, and three if none does and every wish is
 granted. A hint counts from when it's taken until the car is next empty, even after Undo, after a reload
@@ -102,6 +107,8 @@ and goes to a typed day on the open train.
 - Undo lasts for one visit, and Clear doesn't ask. So Clear is final after a reload or a change of train.
 - A browser that's killed may lose its last minute of moves. If two tabs save within a few
   milliseconds, one move may be lost.
+- A tab that still has the page from before there were stars keeps everyone's stars when it saves, but
+  all saved seats then count as hinted.
 - The generator gives up after 200 tries, and that day may then have fewer commuters. It can still be
   solved. No such day is known, and they're estimated at under one Express day in ten million.
 
@@ -139,6 +146,26 @@ a ride covers, and which cells are floor or are at a door. Those are only tested
   shape, and each train's first forty days and four distant ones. Two page tests pin an old link and
   an old saved solution.
 
+**Wishes** ([wish.stet](site/src/rules/wish.stet), [wishing.stet](site/src/rules/wishing.stet))
+
+- Proved: a wish is open exactly while someone it concerns is waiting, and is then granted exactly as
+  the table above says.
+- Proved: every timetable has a solution that grants all of its wishes. Each is from a different
+  commuter, names only someone whose ride suits it, and no two name each other.
+- Only tested: that each train has its full number, that every kind comes up, and that they matter. On
+  days 1 to 100 some solution misses a wish on 75 days of Dawn, and on at least 96 of each other train.
+  That wishes never change is tested on the same days as the puzzles.
+
+**Stars** ([stars.stet](site/src/rules/stars.stet), [attempt.stet](site/src/state/attempt.stet))
+
+- Proved: nothing is earned until a solved train has left. It then earns one, two or three stars, exactly
+  as above. Recording them raises that puzzle's best to them, never lowers it, and changes no other's.
+- Proved: a hint counts once it's taken, and no move, Undo or Redo ends that while anyone is seated. None
+  counts in an empty car. A train that's opened, or that takes up another tab's work, counts a hint just
+  if that work did and has someone seated.
+- Only tested: that Undo and Redo bring back a hint with its seats, that hints and stars are saved and
+  read back, how old records are read, and the season ticket's entries and total.
+
 **Restoring saved seats** ([plan.stet](site/src/rules/plan.stet))
 
 - Proved: whatever was saved, the car, the commuters and their rides stay as they are, and nobody gets
@@ -162,6 +189,10 @@ a ride covers, and which cells are floor or are at a door. Those are only tested
 - Proved: a hint that's sure moves somebody exactly when no solution has everyone who's seated on the
   same squares. The search overlooks no solution unless it gives up. That what it finds is a solution
   is checked on every call.
+- Proved: unless a hint is unsure about the wishes, it's right about whether they can all be granted
+  from the seats so far, and if they can, they still can after it. That what the search finds grants
+  them is checked on every call. A hint is only unsure about the seats if the search that ignores wishes
+  gave up.
 - Only tested: how seldom a hint is unsure, that a run of hints ends in a solution, and that the
   conductor's words match the hint. Its time was measured by hand.
 
@@ -190,15 +221,17 @@ All that the page draws and says, the mouse, touch and keys, and the layout on a
 
 | In site/src | |
 |-|-|
-| rules/ | Shapes, the two rules, the generator and hints, with no vars or views |
+| rules/ | Shapes, the two rules, the generator, wishes, hints and stars, with no vars or views |
 | art/ | The drawings, where they go, and the journey as a function of time |
 | state/ | The player's work, the pointer, the keys, playback and saving |
 | views/ | The parts of the page, whose styles are in site/css |
 
-A train's puzzle comes from its name and its day alone, so a change to the generator changes what old
-links and saved seats refer to. If published.tests fails, undo the change, and leave the test as it is.
+A train's puzzle and wishes come from its name and its day alone, so a change to the generator changes
+what old links, saved seats and stars refer to. If published.tests fails, undo the change, and leave the
+test as it is.
 
 Of Stet's own parts, it uses the look, icons, widgets/dialog, widgets/shortcuts, widgets/toasts,
-extra/gestures and extra/undo. The conductor's words aren't toasts, since they have to stay for as long
-as they're true. It leaves extra/data_table, since the timetable is a chart of bars with no columns to
-sort or filter.
+extra/gestures, extra/undo and, for the season ticket, extra/data_table. It leaves that table's
+pagination, which can't count as many pages as there are days for. The timetable isn't a data table,
+since it's a chart of bars. The conductor's words aren't toasts, since they have to stay for as long as
+they're true, and wishes aren't in tooltips, which a finger can't open.
