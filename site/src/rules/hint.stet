@@ -166,6 +166,10 @@ fn step_toward(plan: Plan, course: Course, who: Size) -> Hint {
 fn choose_course(plan: Plan, known: Plan, wishes: [Wish]) -> Course {
   claim if solves(known, plan) { solves(result.goal, plan) }
   claim if solves(known, plan) and leads_to(plan, known) { finishes(result.goal, plan) }
+  claim if leads_to(plan, known) and result.goal != known {
+    result.prospect == :grantable and not are_all(wishes, :granted, known)
+  }
+
   claim if solves(known, plan) and result.is_sure and can_work(plan) { finishes(result.goal, plan) }
   claim if not result.is_sure { any_solution(plan, known) is :gave_up }
   claim if result.prospect == :lost { not can_grant(plan, wishes) }
