@@ -129,7 +129,9 @@ pub fn Attempt.take_hint(edit self) -> Size? {
   given = try hint.next(@plan, @known_solution(), @timetable.wishes)
 
   // A hint always gives someone a new seat, so it's a step, and the car isn't empty after it.
-  prove given.plan != @plan and given.plan.passengers[given.who].seat is not none
+  prove @film is none
+  prove given.plan.passengers[given.who].seat is not none
+  prove given.plan.has_anyone_sat() and given.plan != @plan
   @adopt(given.plan, is_hinted: true)
   @last_hint = given
   given.who
@@ -146,6 +148,10 @@ fn Attempt.known_solution(self) -> Plan {
 // Each new step comes through here.
 fn Attempt.adopt(edit self, take changed: Plan, is_hinted: Bool = false) {
   proved require is_same_puzzle(changed, @plan)
+  claim if @film is none { @plan == old changed }
+  claim if is_hinted and @film is none and old changed != old @plan {
+    @is_hinted == (old changed).has_anyone_sat()
+  }
 
   if @film is not none or changed == @plan { return }
   @history.record(@work())
