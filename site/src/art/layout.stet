@@ -117,9 +117,9 @@ pub fn mark_on_platform(plan: Plan, who: Int) -> Pose {
   Pose { at: Point { x: patch.right() - 31.0, y: patch.top + 10.0 } }
 }
 
-// In the car it's on a corner of the pivot's square, which leaves the middle for an alarm.
+// In the car it's at the bottom right of the pivot's square, so an alarm won't hide its state.
 pub fn mark_in_car(seat: Seat) -> Pose {
-  Pose { at: middle_of(seat.pivot).plus(Point { x: -24.0, y: -24.0 }), scale: 1.15 }
+  Pose { at: middle_of(seat.pivot).plus(Point { x: 24.0, y: 24.0 }), scale: 1.15 }
 }
 
 test "a pixel maps into the scene, whichever way the element has room to spare" {
