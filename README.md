@@ -19,6 +19,7 @@ only been tried in Chromium.
   door is lit. The count of those seated is of the whole train.
 - **Choose** a commuter that has a mark to read its wish. They're all listed under the rides too.
 - **Depart** once everyone has a seat and nobody is boxed in. The desk shows the stars that it would earn.
+- **Share** copies a link to the puzzle and its seats.
 
 It can all be done from the keyboard, and the question mark lists the keys.
 
@@ -59,6 +60,8 @@ the old text is set aside under `dinosaur-commute.replaced`.
 8. Some solution grants all of a train's wishes together, and the conductor never says that a wish must
    be missed when none need be.
 9. Only a departure that deserves them earns new stars, and a puzzle's best never falls.
+10. A link gives exactly the seats that it was copied from, today and in later versions of the page.
+11. A link never replaces a player's seats unless they agree, and never touches another puzzle's.
 
 The brief doesn't say who goes first when several use the same stop. Here nobody makes way: to board,
 a passenger has to get past everyone who rides its first stretch, and to leave, everyone who rides
@@ -101,6 +104,27 @@ count as hinted.
 Choosing the day's number opens the season ticket, a table of ten days by five trains. Each entry shows
 its stars, or else whether anyone is seated, and opens that puzzle. It also has the total of all stars,
 and goes to a typed day on the open train.
+
+## Sharing seats
+
+Share is ready whenever anyone is seated, and during the journey too. It copies a link that's at most 60
+characters longer than the puzzle's plain one, and says so. If the browser won't copy, the page shows
+the link instead. A commuter that's held over a refused seat counts as being where it was before.
+
+The link opens its puzzle, ready for planning. An empty car takes the link's seats, and one that has
+those very seats, facing the same way, stays as it is. Otherwise the page asks first, and dismissing the
+question keeps the player's own. Taking the seats is one step for Undo, and they're saved. Once the link
+has been dealt with, the address is the plain one, so neither a reload nor Back brings the seats again.
+
+If the seats are cut short, have been altered or are another puzzle's, the page says that it can't read
+them, and opens the puzzle with the player's own.
+
+A hint that counts with the seats goes with the link, or sharing would turn one star into three. Once
+those seats are taken, it counts like any other until the car is next empty, even after Undo, and the
+question warns of that. So does a hint of the player's own, whatever the link has. Seats that were
+chosen by hand can earn three stars for whoever opens them.
+
+On the platform, each wish's mark is inside its own commuter's patch.
 
 ## Limits
 
