@@ -1,5 +1,5 @@
 import test_tabs { BoundingBox, BrowserTab, css, open_tab, wait }
-import ./player { notice, open_seated, presence, press_keys }
+import ./player { holds, notice, open_seated, presence, press_keys }
 import ./rules/samples { seat_at }
 import ./rules/search
 import ./rules/service { Service, Train }
@@ -8,13 +8,6 @@ import ./rules/timetable { Timetable }
 with test_tabs
 
 const on_its_side = [(844, 390), (667, 375)]
-
-fn holds(outer: BoundingBox, box: BoundingBox) -> Bool {
-  outer.x <= box.x
-    and box.x + box.width <= outer.x + outer.width + 0.5
-    and outer.y <= box.y
-    and box.y + box.height <= outer.y + outer.height + 0.5
-}
 
 // Each of the page's areas is in the window, has room for these parts of it, and covers no other.
 fn expect_all_to_show(tab: BrowserTab, size: (Int, Int), in_the_stage: [Str]) {

@@ -52,8 +52,8 @@ pub const wall = 22.0
 pub const waiting_scale = 0.315
 
 const verge = 70.0
-const platform_edge = 78.0
-const slot_height = 150.0
+const platform_edge = 54.0
+const slot_height = 174.0
 const most_in_a_row = 6
 
 pub fn floor(car: Car) -> Area {
@@ -97,9 +97,9 @@ pub fn middle_of_body(species: Species, facing: Facing) -> Point {
   around(species.shape().map(cell => cell.facing(facing))).middle()
 }
 
-// This leaves room under a waiting passenger for its ticket.
+// This leaves room under a waiting passenger for its ticket, and over it for a wish's mark.
 pub fn standing_spot(plan: Plan, who: Int) -> Point {
-  slot(plan, who).middle().plus(Point { x: 0.0, y: -20.0 })
+  slot(plan, who).middle().plus(Point { x: 0.0, y: -8.0 })
 }
 
 pub fn waiting(plan: Plan, who: Int, facing: Facing) -> Pose {
@@ -111,10 +111,10 @@ pub fn waiting(plan: Plan, who: Int, facing: Facing) -> Pose {
   }
 }
 
-// A wish's mark is at the top right of its wisher's patch.
+// A wish's mark is at the top right of its wisher's patch, and well clear of the row above.
 pub fn mark_on_platform(plan: Plan, who: Int) -> Pose {
   patch = slot(plan, who)
-  Pose { at: Point { x: patch.right() - 31.0, y: patch.top + 10.0 } }
+  Pose { at: Point { x: patch.right() - 35.0, y: patch.top + 34.0 } }
 }
 
 // In the car it's at the bottom right of the pivot's square, so an alarm won't hide its state.

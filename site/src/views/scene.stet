@@ -110,8 +110,8 @@ view Slot(who: Int, passenger: Passenger) {
       />
       <path
         class="tick"
-        transform="translate({@area.middle().pair()})"
-        d="M -15 -20 l 10 11 l 20 -22"
+        transform="translate({layout.standing_spot(game.plan, who).pair()})"
+        d="M -15 0 l 10 11 l 20 -22"
       />
     }
     <text class="ticket" x={@area.middle().x} y={@area.bottom() - 18.0}>

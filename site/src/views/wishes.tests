@@ -1,7 +1,8 @@
 import test_tabs { BrowserTab, css, open_tab }
-import ../player { notice, open_seated, press_keys, tap_slot }
+import ../player { holds, notice, open_seated, press_keys, tap_slot }
 import ../rules/samples { misses_the_corner }
-import ../rules/service { Train }
+import ../rules/service { Service, Train }
+import ../rules/timetable { Timetable }
 
 with test_tabs
 
@@ -74,4 +75,28 @@ test "the help explains each kind of wish" {
   tab.click("How to play")
   expect tab.texts(css("dialog .wishes li")).map(it => "{it.cut(':').0}")
     == ["a corner", "a snack", "a chat", "peace", "a warm seat"]
+}
+
+test "on the platform, the second row's marks are clear of the first row's names and frames" {
+  tab = open_tab("/?train=express&day=37")
+  tab.resize(each(390, 1280), 800)
+  tab.click(css(".ride", showing: "Dot"))
+  for (below, above) in [("parasaurolophus", "diplodocus"), ("gallimimus", "compsognathus")] {
+    mark = tab.bounding_box(css("#scene .coat-{below} .wish-mark"))
+    for part in [".ticket", ".patch"] {
+      box = tab.bounding_box(css(".slot.coat-{above} {part}"))
+      expect mark.y - (box.y + box.height) >= mark.height / 5.0
+    }
+  }
+}
+
+test "on every train, a mark is inside its wisher's patch, with or without its tick" {
+  set_time_limit(120s)
+  timetable = Timetable(Train { service: each(Service.all), day: 37 })
+  tab = open_seated(timetable.train, each(timetable.blank(), timetable.solution).seats())
+  for wish in timetable.wishes {
+    coat = ".coat-{timetable.solution.passengers[wish.who].species.name}"
+    mark = tab.bounding_box(css("#scene {coat} .wish-mark:first-child"))
+    expect holds(tab.bounding_box(css(".slot{coat} .patch")), mark)
+  }
 }
