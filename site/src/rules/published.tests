@@ -1,4 +1,4 @@
-// A link names only a train and a day, and saved seats are matched to commuters by position. So a
+// A link names a train and a day, and seats are matched to commuters only by their position. So a
 // puzzle that has been published must never change, and these tests pin them as first published.
 //
 // If one fails, a change has broken people's links and saved work. Undo it, and don't copy the new
@@ -6,6 +6,7 @@
 import codec
 import sha256
 import ./grid { Cell }
+import ./link
 import ./service { Service, Train }
 import ./species { Species }
 import ./timetable { Timetable }
@@ -101,4 +102,29 @@ test "each commuter has the shape and the pivot that it always has" {
     "Dot -1,-1 -1,0 0,0 1,0 2,0 2,1",
     "Brenda -1,-1 -1,0 0,-1 0,0 1,0 2,-1 2,0",
   ]
+}
+
+// These were worked out by hand, with zlib's CRC-32.
+test "a link's code gives the seats that it always has" {
+  for (service, day, code, published) in [
+    (Service.dawn, 1, "n52w13e------15039399", "Terry 4,1 west; Val 0,2 east"),
+    (Service.dawn, 1, "h52w13e------b5e64c44", "Terry 4,1 west; Val 0,2 east; hinted"),
+    (Service.dawn, 19, "n------------0f1feff8", ""),
+    (
+      Service.express,
+      1,
+      "h32n14e62e83n33e31w62n53s44n83n13e22n1c8de444",
+      "Hank 2,1 north; Rex 0,3 east; Ken 5,1 east; Brenda 7,2 north; Dot 2,2 east; Percy 2,0 west; Gail 5,1 north; Boris 4,2 south; Pip 3,3 north; Stella 7,2 north; Terry 0,2 east; Trish 1,1 north; hinted",
+    ),
+  ] {
+    train = Train { service, day }
+    seating = link.read(train, Timetable(train).blank(), code) else panic("it can be read")
+    var parts = seating.plan.passengers.filter_map(it => {
+      seat = try it.seat
+      some("{it.species.commuter} {seat.pivot.x},{seat.pivot.y} {seat.facing.name}")
+    })
+
+    if seating.is_hinted { parts.push("hinted") }
+    expect parts.join("; ") == published
+  }
 }
