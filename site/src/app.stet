@@ -1,11 +1,13 @@
 // A puzzle about fitting dinosaurs into a train car, as they get on and off along the line.
 import router
+import widgets/dialog
 import widgets/toasts
 import ./state/address
 import ./state/commands
 import ./state/diary
 import ./state/game
 import ./state/pointer
+import ./state/sharing
 import ./views/desk { Desk }
 import ./views/journey { JourneyDesk, JourneyScene }
 import ./views/masthead { Masthead }
@@ -15,13 +17,15 @@ import ./views/timetable { Timetable }
 task follow_the_address {
   restart on address.train
 
-  wanted = address.train else return router.replace(address.of(game.train))
+  wanted = address.train else game.train
   if wanted != game.train {
     pointer.cancel()
     game.open(wanted)
   }
 
   diary.note_visit(wanted)
+  if address.code is some(code) { await sharing.receive(code) }
+  if address.train is none or address.code is not none { router.replace(address.of(wanted)) }
 }
 
 view Page() {
@@ -37,6 +41,7 @@ view Page() {
       }
       <Timetable/>
     </main>
+    <dialog.ConfirmDialog/>
     <toasts.ToastList/>
   </div>
 }

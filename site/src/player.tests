@@ -63,6 +63,14 @@ pub fn holds(outer: BoundingBox, box: BoundingBox) -> Bool {
     and box.y + box.height <= outer.y + outer.height + 0.5
 }
 
+// Where each passenger is, in the words that a screen reader is given.
+pub fn whereabouts(tab: BrowserTab) -> List<Text> {
+  List.filled_by(tab.count(css(".ride")), i => {
+    label = tab.name_of(css(".rides li:nth-child({i + 1}) .ride"))
+    "{label.cut_text(". ").1 else panic("it has two sentences")}"
+  })
+}
+
 pub fn notice(tab: BrowserTab) -> Text { tab.texts(css(".notice p")).join("") }
 
 // This leaves the button down.

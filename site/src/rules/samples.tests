@@ -19,6 +19,7 @@ pub const misses_the_corner: List<Seat?> = [
   seat_at(3, 0, facing: :west),
 ]
 
-// Terry and Val on the first train, with Val in her corner, and the code that a link has for them.
+// Terry and Val on the first train, with Val in her corner, and the codes that links have for them.
 pub const the_pair: List<Seat?> = [seat_at(4, 1, facing: :west), seat_at(0, 2), none, none]
 pub const code_of_the_pair = "n52w13e------15039399"
+pub const hinted_code_of_the_pair = "h52w13e------b5e64c44"

@@ -4,6 +4,10 @@ import ../rules/service { Day, Service, Train }
 
 pub live train = read_address()
 
+// The code for a shared link's seats. With a name of one letter, a link that's cut short anywhere
+// after the & still has it.
+pub live code = router.query("s")
+
 fn read_address() -> Train? {
   service = try Service.from_name(try router.query("train"))
   day = (router.query("day") else "1").to_int() else 1

@@ -4,6 +4,7 @@ import extra/undo { History }
 import ../art/film { Film }
 import ../rules/access { can_work, is_a_solution }
 import ../rules/hint { Hint, can_grant, is_truthful, leads_to, solves }
+import ../rules/link { Seating }
 import ../rules/passenger { Seat }
 import ../rules/plan { Plan, is_moved, is_same_puzzle }
 import ../rules/service { Train }
@@ -13,6 +14,9 @@ import ../rules/wish { Wish, are_all, grants_all }
 
 // The seats, and whether a hint counts with them.
 pub data Work { seats: List<Seat?> = [], is_hinted: Bool = false }
+
+// What came of a link's seats. If the player has to be asked, it says whether they bring a hint.
+pub type Reception = unreadable | must_ask(brings_a_hint: Bool) | seated
 
 // The history has only that work, so Undo can't bring back another puzzle. There's no film while
 // the player is planning.
@@ -143,6 +147,17 @@ fn Attempt.known_solution(self) -> Plan {
   is_as_good = leads_to(@plan, last.goal) and grants_all(last.goal, @timetable.wishes)
   is_back = leads_to(@plan, @timetable.solution) and not is_as_good
   if is_back { @timetable.solution } else { last.goal }
+}
+
+// Takes a link's seats as one step, unless they'd replace the player's own without agreement.
+pub fn Attempt.receive(edit self, code: Str, is_agreed: Bool) -> Reception {
+  shared = link.read(@train, @plan, code) else return :unreadable
+  if @plan.has_anyone_sat() and shared.plan != @plan and not is_agreed {
+    return :must_ask(shared.is_hinted and not @is_hinted)
+  }
+
+  @adopt(shared.plan, is_hinted: shared.is_hinted)
+  :seated
 }
 
 // Each new step comes through here.

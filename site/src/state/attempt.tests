@@ -1,5 +1,5 @@
 import ../rules/grid { Facing }
-import ../rules/samples { seat_at }
+import ../rules/samples { code_of_the_pair, hinted_code_of_the_pair, seat_at }
 import ../rules/search
 
 const first = Train { service: :dawn, day: 1 }
@@ -8,7 +8,15 @@ const first = Train { service: :dawn, day: 1 }
 type Who = Size where it < 4
 type Column = Int where 0 <= it <= 5
 type Row = Int where 0 <= it <= 3
-type Step = seat(Who, Column, Row, Facing) | unseat(Who) | clear | hint | undo | redo
+
+type Step =
+  | seat(Who, Column, Row, Facing)
+  | unseat(Who)
+  | clear
+  | hint
+  | undo
+  | redo
+  | link(is_hinted: Bool, is_agreed: Bool)
 
 fn perform(edit attempt: Attempt, step: Step) {
   match step {
@@ -18,6 +26,10 @@ fn perform(edit attempt: Attempt, step: Step) {
     :hint => _ = attempt.take_hint()
     :undo => attempt.undo()
     :redo => attempt.redo()
+    :link(is_hinted, is_agreed) => {
+      code = if is_hinted { hinted_code_of_the_pair } else { code_of_the_pair }
+      _ = attempt.receive(code, is_agreed)
+    }
   }
 }
 
@@ -53,7 +65,7 @@ test "a hint counts until the car is empty, and comes back with its seats" (step
       at += if step == :undo { -1 } else { 1 }
       if step is not :undo | :redo {
         counted.truncate(at)
-        counted.push(step == :hint)
+        counted.push(step is :hint | :link(true, _))
       }
 
       is_empty = attempt.plan.seats().all(it => it is none)

@@ -9,7 +9,7 @@ import ../rules/service { Train }
 import ../rules/stars
 import ../rules/wish { Wish }
 import ./address
-import ./attempt { Attempt }
+import ./attempt { Attempt, Reception }
 import ./diary
 
 // A chosen passenger rests wherever the plan has it, unless it's held over a seat that it hasn't
@@ -158,6 +158,11 @@ pub fn take_hint() {
   put_down()
   pick(change((edit it) => it.take_hint()) else return)
   if edit @hand is some(held) { held.is_hinted = true }
+}
+
+// A link comes with a newly loaded page, so nobody is chosen and no journey is playing.
+pub fn receive(code: Str, is_agreed: Bool) -> Reception {
+  change((edit it) => it.receive(code, is_agreed))
 }
 
 pub fn undo() {

@@ -1,0 +1,159 @@
+import test_tabs { BrowserTab, css, open_blank_tab, open_tab }
+import ../player { finish_by_hand, press_keys, whereabouts }
+import ../rules/samples { code_of_the_pair, hinted_code_of_the_pair, seat_at, the_pair }
+import ../rules/service { Train }
+
+with test_tabs
+
+const first = Train { service: :dawn, day: 1 }
+const plain = "/?train=dawn&day=1"
+const link_to_the_pair = "{plain}&s={code_of_the_pair}"
+const hinted_link = "{plain}&s={hinted_code_of_the_pair}"
+
+const waits = "On the platform."
+const terry = "Seated at column 5, row 2, facing west."
+const val = "Seated at column 1, row 3, facing east."
+const pair_seated: List<Text> = [terry, val, waits, waits]
+const mine: List<Text> = [waits, "Seated at column 1, row 2, facing east.", waits, waits]
+
+const apology = "The link's seats can't be read. It may have been cut short."
+
+fn is_asking(tab: BrowserTab) -> Bool { tab.count(css("dialog")) > 0 }
+
+fn open_with_my_seats(browser: Str = "tab") -> BrowserTab {
+  tab = open_tab(plain, browser: browser)
+  finish_by_hand(tab, first, [none, seat_at(0, 1), none, none])
+  expect whereabouts(tab) == mine
+  tab
+}
+
+test "an empty car takes a link's seats with no question, and the address is then the plain one" {
+  tab = open_tab(link_to_the_pair)
+  expect whereabouts(tab) == pair_seated and tab.is_visible("2 of 4 seated") and not is_asking(tab)
+  expect tab.texts(css(".wishes li"))
+    == ["Val wishes for a corner: to cover a corner square (granted)."]
+  expect tab.address() == plain and not tab.is_visible(apology)
+  tab.click("Day 1")
+  expect tab.is_visible("Dawn Shuttle, day 1: begun")
+}
+
+test "the player plays on from them, and neither a reload nor Back brings them again" {
+  tab = open_tab(link_to_the_pair)
+  press_keys(tab, "n backspace")
+  if each(false, true) {
+    tab.reload()
+  } else {
+    tab.click("Next day")
+    tab.back()
+  }
+
+  expect whereabouts(tab) == [waits, val, waits, waits] and not is_asking(tab)
+  expect tab.address() == plain
+}
+
+test "taking them is one step to undo and redo" {
+  tab = open_tab(link_to_the_pair)
+  tab.click("Undo")
+  expect whereabouts(tab) == [waits, waits, waits, waits] and tab.is_disabled("Undo")
+  tab.click("Redo")
+  expect whereabouts(tab) == pair_seated
+}
+
+test "a player's own seats are replaced only if they agree, and another puzzle's never are" {
+  tab = open_with_my_seats()
+  other = open_tab("/?train=early&day=1")
+  press_keys(other, "n up escape")
+  early = whereabouts(other)
+  expect early.count(it => it != waits) == 1
+
+  tab.visit(link_to_the_pair)
+  expect is_asking(tab) and tab.is_focused("Keep mine") and whereabouts(open_tab(plain)) == mine
+  if each(false, true) { tab.click("Keep mine") } else { tab.press("escape") }
+  expect whereabouts(tab) == mine and not is_asking(tab) and tab.address() == plain
+  tab.reload()
+  expect whereabouts(tab) == mine and not is_asking(tab) and whereabouts(other) == early
+
+  tab.visit(link_to_the_pair)
+  tab.click("Use the link's seats")
+  expect whereabouts(tab) == pair_seated and tab.address() == plain
+  expect whereabouts(open_tab(plain)) == pair_seated and whereabouts(other) == early
+  tab.click("Undo")
+  expect whereabouts(tab) == mine and tab.is_disabled("Undo")
+  other.reload()
+  expect whereabouts(other) == early
+}
+
+test "a question that hasn't been answered is asked again after a reload, and keys wait for it" {
+  tab = open_with_my_seats()
+  tab.visit(link_to_the_pair)
+  tab.press("h")
+  tab.reload()
+  tab.click("Keep mine")
+  expect whereabouts(tab) == mine
+}
+
+test "Back from the question keeps the player's seats" {
+  tab = open_with_my_seats()
+  tab.click("Next day")
+  tab.visit(link_to_the_pair)
+  tab.back()
+  expect tab.address() == "/?train=dawn&day=2" and not is_asking(tab)
+  expect whereabouts(tab).all(it => it == waits) and whereabouts(open_tab(plain)) == mine
+}
+
+test "Undo brings back what another tab did while the question was open" {
+  other = open_with_my_seats()
+  tab = open_tab(link_to_the_pair)
+  press_keys(other, "n n right escape")
+  latest = whereabouts(other)
+  tab.click("Use the link's seats")
+  expect latest != mine and whereabouts(other) == pair_seated
+  tab.click("Undo")
+  expect whereabouts(tab) == latest and whereabouts(other) == latest
+}
+
+test "a link to the seats that the player has changes nothing, even if it has a hint" {
+  tab = open_tab(plain)
+  finish_by_hand(tab, first, the_pair)
+  record = tab.stored(:local, "dinosaur-commute")
+  tab.visit(each(link_to_the_pair, hinted_link))
+  expect whereabouts(tab) == pair_seated and not is_asking(tab) and tab.is_disabled("Undo")
+  expect tab.stored(:local, "dinosaur-commute") == record and tab.address() == plain
+}
+
+test "the question warns of a hint that the link would bring" {
+  tab = open_with_my_seats()
+  address = each(link_to_the_pair, hinted_link)
+  tab.visit(address)
+  expect tab.has_text(css("dialog"), "A hint counts") == (address == hinted_link)
+}
+
+test "a link that's cut short says so, and opens the puzzle with the player's own seats" {
+  tab = open_with_my_seats()
+  for size in plain.size + "&s".size..link_to_the_pair.size {
+    tab.visit(link_to_the_pair[..size])
+    expect tab.is_visible(apology) and whereabouts(tab) == mine and not is_asking(tab)
+    expect tab.address() == plain
+  }
+
+  tab.reload()
+  expect not tab.is_visible(apology)
+}
+
+test "so does one whose seats are nonsense, or are another puzzle's" {
+  (query, shown) = each(
+    ("train=dawn&day=1&s=%F0%9F%A6%95%ff%", plain),
+    ("train=dawn&day=2&s={code_of_the_pair}", "/?train=dawn&day=2"),
+    ("train=early&day=1&s={code_of_the_pair}", "/?train=early&day=1"),
+    ("train=ghost&s=boo", plain),
+  )
+  tab = open_tab("/?{query}")
+  expect tab.is_visible(apology) and tab.count(css(".ride.seated")) == 0 and tab.address() == shown
+}
+
+test "a link can be opened when nothing can be saved" {
+  tab = open_blank_tab()
+  tab.set_storage_full(true)
+  tab.visit(link_to_the_pair)
+  expect whereabouts(tab) == pair_seated and tab.address() == plain
+}
