@@ -9,6 +9,7 @@
 @import "./css/journey.css";
 @import "./css/stars.css";
 @import "./css/help.css";
+@import "./css/share.css";
 @import "./css/season-ticket.css";
 @import "./css/narrow.css";
 @import "./css/sideways.css";

@@ -1,7 +1,3 @@
-.masthead .help { color: inherit }
-.masthead .help:hover { background: #ffffff1f }
-.masthead .help svg { width: 1.4rem; height: 1.4rem }
-
 .how-to-play {
   width: min(50rem, 100vw - 2rem);
   max-width: none;

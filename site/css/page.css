@@ -21,7 +21,7 @@
 
 .masthead a { color: inherit; text-decoration: none }
 .masthead :is(a[href], .day):hover { background: #ffffff1f }
-.masthead :is(a, .day, .help):focus-visible { outline-color: #fdf6e3 }
+.masthead :is(a, .day, .extras > button):focus-visible { outline-color: #fdf6e3 }
 .days > a svg { width: 1.1rem; height: 1.1rem }
 
 .departures {
@@ -43,6 +43,14 @@
   a:not([href]) { opacity: 0.35 }
   .day { display: flex; align-items: center; gap: 0.2rem; font-weight: 600; white-space: nowrap }
   .day { min-height: 2.1rem; border-radius: 0.5rem; color: inherit; text-decoration: underline dotted; text-underline-offset: 0.2em }
+}
+
+.extras {
+  display: flex;
+
+  > button { color: inherit }
+  > button:enabled:hover { background: #ffffff1f }
+  > button svg { width: 1.4rem; height: 1.4rem }
 }
 
 main {

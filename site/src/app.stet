@@ -7,12 +7,14 @@ import ./state/commands
 import ./state/diary
 import ./state/game
 import ./state/pointer
-import ./state/sharing
+import ./state/sharing { BrowserCopier, Copier }
 import ./views/desk { Desk }
 import ./views/journey { JourneyDesk, JourneyScene }
 import ./views/masthead { Masthead }
 import ./views/scene { Scene }
 import ./views/timetable { Timetable }
+
+with Copier = BrowserCopier {}
 
 task follow_the_address {
   restart on address.train

@@ -71,6 +71,11 @@ pub fn whereabouts(tab: BrowserTab) -> List<Text> {
   })
 }
 
+// The address of a link that the page has given out.
+pub fn on_this_site(link: Str?) -> Text {
+  link?.strip_prefix("https://page.test") else panic("there's a whole link to this site")
+}
+
 pub fn notice(tab: BrowserTab) -> Text { tab.texts(css(".notice p")).join("") }
 
 // This leaves the button down.

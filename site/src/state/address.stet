@@ -1,4 +1,5 @@
 // The address names the train, so a link shares a puzzle and Back returns to the one before.
+import browser
 import router
 import ../rules/service { Day, Service, Train }
 
@@ -15,3 +16,8 @@ fn read_address() -> Train? {
 }
 
 pub fn of(wanted: Train) -> Href { "?train={wanted.service.name}&day={wanted.day}" }
+
+// The whole of a link to these seats, wherever the page is served.
+pub fn to_share(train: Train, code: Str) -> Text {
+  "{window.origin}{router.url.cut('?').0}{of(train)}&s={code}"
+}

@@ -64,6 +64,10 @@ pub fn Attempt.new(train: Train, saved: Work) -> Attempt {
 
 pub fn Attempt.work(self) -> Work { Work { seats: @plan.seats(), is_hinted: @is_hinted } }
 
+pub fn Attempt.code(self) -> Text {
+  link.write(@train, Seating { plan: @plan, is_hinted: @is_hinted })
+}
+
 pub fn Attempt.wishes(self) -> List<Wish> { @timetable.wishes }
 
 // Returns false, and changes nothing, if the seat is refused or the train has left.

@@ -3,6 +3,7 @@ import widgets/shortcuts { Command }
 import ./game
 import ./playback
 import ./pointer
+import ./sharing
 
 pub type Action =
   | next_passenger
@@ -20,6 +21,7 @@ pub type Action =
   | clear
   | hint
   | depart
+  | share
 
 pub live all: List<Command<Action>> = [
   Command { id: :next_passenger, label: "Choose the next passenger", keys: "n" },
@@ -34,6 +36,7 @@ pub live all: List<Command<Action>> = [
   Command { id: :later, label: "Show the stretch after", keys: "]" },
   Command { id: :hint, label: "Ask for a hint", keys: "h" },
   Command { id: :depart, label: "Depart", keys: "d" },
+  Command { id: :share, label: "Share these seats", keys: "s" },
   Command { id: :undo, label: "Undo", keys: "mod+z" },
   Command { id: :redo, label: "Redo", keys: "mod+shift+z" },
 ]
@@ -46,6 +49,7 @@ var listener = shortcuts.Listener()
 fn applies(action: Action) -> Bool {
   match action {
     :earlier | :later => true
+    :share => game.has_anyone_sat
     _ if game.film is not none => false
     :left | :right | :up | :down | :turn | :send_back | :put_down => game.hand is not none
     :depart => game.is_solved
@@ -77,5 +81,6 @@ pub fn run(action: Action) {
     :clear => game.clear()
     :hint => game.take_hint()
     :depart => playback.depart()
+    :share => sharing.share()
   }
 }

@@ -160,6 +160,9 @@ pub fn take_hint() {
   if edit @hand is some(held) { held.is_hinted = true }
 }
 
+// This is of the plan and not the preview, so whoever is held over a seat is where it was before.
+pub fn link() -> Text { address.to_share(@train, @attempt.code()) }
+
 // A link comes with a newly loaded page, so nobody is chosen and no journey is playing.
 pub fn receive(code: Str, is_agreed: Bool) -> Reception {
   change((edit it) => it.receive(code, is_agreed))

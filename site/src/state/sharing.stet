@@ -3,6 +3,35 @@ import widgets/dialog
 import widgets/toasts
 import ./game
 
+// A test's browser always copies, so this port lets a test put one in its place that refuses.
+pub port Copier {
+  write(text: Str) within forever -> copied | refused
+}
+
+pub data BrowserCopier {}
+
+pub BrowserCopier is Copier {
+  fn write(self, text: Str) -> Copier.write {
+    if await Clipboard.write(text) { :copied } else { :refused }
+  }
+}
+
+// A link that the browser wouldn't copy, for the player to copy by hand.
+pub var uncopied: Text? = none
+
+pub action share() {
+  restart if running
+
+  link = game.link()
+  if await Copier.write(link) is :copied {
+    toasts.show("Copied a link to these seats.", kind: :success)
+  } else {
+    @uncopied = link
+  }
+}
+
+pub fn dismiss() { @uncopied = none }
+
 // Returns once the link has been dealt with, which may take an answer from the player.
 pub fn receive(code: Str) {
   match game.receive(code, false) {
@@ -13,7 +42,12 @@ pub fn receive(code: Str) {
       duration: 0s,
     )
     :must_ask(brings_a_hint) => {
-      warning = if brings_a_hint { " A hint counts with the link's, even if you undo." } else { "" }
+      warning = if brings_a_hint {
+        " A hint counts with the link's seats, and would still count after Undo."
+      } else {
+        ""
+      }
+
       is_agreed = await dialog.confirm(
         "Replace your seats?",
         detail: "This link has other seats for this puzzle. Undo can bring yours back.{warning}",

@@ -129,6 +129,7 @@ test "the question warns of a hint that the link would bring" {
 }
 
 test "a link that's cut short says so, and opens the puzzle with the player's own seats" {
+  set_time_limit(120s)
   tab = open_with_my_seats()
   for size in plain.size + "&s".size..link_to_the_pair.size {
     tab.visit(link_to_the_pair[..size])

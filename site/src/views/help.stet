@@ -11,7 +11,7 @@ import ./wishes { Bullet }
 pub view HelpButton() {
   var is_open = false
 
-  <button class="help ghost icon" aria-label="How to play" on.click={@is_open = true}>
+  <button class="ghost icon" aria-label="How to play" on.click={@is_open = true}>
     <Icon name={icons.circle_question_mark}/>
   </button>
   if @is_open {
@@ -33,6 +33,7 @@ pub view HelpButton() {
           <p>
             "Every train can be solved. A hint seats one commuter. It moves someone only if your seats can't work, or if it says that it isn't sure."
           </p>
+          <p>"Share copies a link to your seats, for a friend or for another device."</p>
         </div>
         <shortcuts.Sheet commands={commands.all}/>
       </div>
@@ -72,7 +73,7 @@ view AboutStars() {
     <p><Rating stars={2}/> " if no hint counts."</p>
     <p><Rating stars={3}/> " if no hint counts, and every wish is granted."</p>
     <p>
-      "A hint counts until the car is next empty, even if you undo it. It comes back with any seats that Undo or Redo brings back. "
+      "A hint counts until the car is next empty, even if you undo it. It comes back with any seats that Undo or Redo brings back, and goes with a link to them. "
       "Each puzzle keeps its best. Choose the day's number to see them all on your season ticket."
     </p>
   </section>

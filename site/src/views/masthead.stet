@@ -7,6 +7,7 @@ import ../state/game
 import ./help { HelpButton }
 import ./rating { Rating }
 import ./season_ticket { SeasonTicket }
+import ./share { ShareButton }
 
 pub view Masthead() {
   var shows_ticket = false
@@ -28,7 +29,7 @@ pub view Masthead() {
       </button>
       <DayLink train={game.train.days_later(1)} label="Next day" icon={icons.chevron_right}/>
     </nav>
-    <HelpButton/>
+    <div class="extras"><ShareButton/><HelpButton/></div>
   </header>
   if @shows_ticket { <SeasonTicket on.close={@shows_ticket = false}/> }
 }

@@ -1,0 +1,38 @@
+// The Share button, and the link itself if the browser wouldn't copy it.
+import browser
+import icons { Icon }
+import widgets/dialog
+import ../state/commands
+import ../state/game
+import ../state/sharing
+
+pub view ShareButton() {
+  <button
+    class="ghost icon"
+    aria-label="Share"
+    title="Share these seats"
+    disabled={not game.has_anyone_sat}
+    on.click={commands.run(:share)}
+  >
+    <Icon name={icons.share_2}/>
+  </button>
+  if sharing.uncopied is some(link) {
+    <dialog.Dialog class="uncopied" aria-labelledby="uncopied" on.close={sharing.dismiss()}>
+      <header>
+        <h2 id="uncopied">"Copy this link"</h2>
+        <button class="ghost icon" aria-label="Close" on.click={sharing.dismiss()}>
+          <Icon name={icons.x}/>
+        </button>
+      </header>
+      <p>"The browser wouldn't copy it for you."</p>
+      <textarea
+        aria-label="Link"
+        rows="4"
+        readonly
+        autofocus
+        value={link}
+        on.mount={element.select()}
+      ></textarea>
+    </dialog.Dialog>
+  }
+}
