@@ -3,6 +3,7 @@ import router
 import widgets/dialog
 import widgets/toasts
 import ./state/address
+import ./state/attempt { Attempt }
 import ./state/commands
 import ./state/diary
 import ./state/game
@@ -13,6 +14,11 @@ import ./views/journey { JourneyDesk, JourneyScene }
 import ./views/masthead { Masthead }
 import ./views/scene { Scene }
 import ./views/timetable { Timetable }
+
+// A link's seats count as agreed to only once the player has said yes.
+claim before Attempt.receive(is_agreed: is_agreed) {
+  if is_agreed { dialog.confirm returned true }
+}
 
 with Copier = BrowserCopier {}
 

@@ -155,6 +155,27 @@ fn Attempt.known_solution(self) -> Plan {
 
 // Takes a link's seats as one step, unless they'd replace the player's own without agreement.
 pub fn Attempt.receive(edit self, code: Str, is_agreed: Bool) -> Reception {
+  // The player's seats are never replaced unless they agree, nor by a link that can't be read.
+  claim if (old @plan.has_anyone_sat() and not is_agreed) or result != :seated {
+    identical(self, old self)
+  }
+
+  // A link from any attempt at this train gives exactly its seats, and they're asked about only if
+  // they'd replace others. A hint counts with them just if it did there or here.
+  claim every sender: Attempt {
+    if sender.code() returns sent and sent == code and sender.train == @train and @film is none {
+      if old @plan == sender.plan {
+        result == :seated and identical(self, old self)
+      } else if is_agreed or not old @plan.has_anyone_sat() {
+        result == :seated
+          and @plan == sender.plan
+          and @is_hinted == (sender.is_hinted or (old @is_hinted and @plan.has_anyone_sat()))
+      } else {
+        result is :must_ask(_)
+      }
+    }
+  }
+
   shared = link.read(@train, @plan, code) else return :unreadable
   if @plan.has_anyone_sat() and shared.plan != @plan and not is_agreed {
     return :must_ask(shared.is_hinted and not @is_hinted)
