@@ -19,7 +19,7 @@ only been tried in Chromium.
   door is lit. The count of those seated is of the whole train.
 - **Choose** a commuter that has a mark to read its wish. They're all listed under the rides too.
 - **Depart** once everyone has a seat and nobody is boxed in. The desk shows the stars that it would earn.
-- **Share** copies a link to the puzzle and its seats.
+- **Share**, beside the question mark, copies a link to the puzzle and its seats.
 
 It can all be done from the keyboard, and the question mark lists the keys.
 
@@ -86,7 +86,8 @@ each other. Touching means side to side.
 | a warm seat | share a square with a named commuter who leaves at the stop where they board |
 
 A wish is open until everyone it concerns is seated, and then granted or missed, whichever stretch is
-showing. Wishes never refuse a seat or hold up Depart.
+showing. Wishes never refuse a seat or hold up Depart. On the platform, a wish's mark is inside its own
+commuter's patch.
 
 If the seats so far can be finished with every wish granted, a hint keeps that possible. If they can be
 finished only by missing one, it still moves nobody, and the conductor says that not every wish can be
@@ -121,10 +122,8 @@ them, and opens the puzzle with the player's own.
 
 A hint that counts with the seats goes with the link, or sharing would turn one star into three. Once
 those seats are taken, it counts like any other until the car is next empty, even after Undo, and the
-question warns of that. So does a hint of the player's own, whatever the link has. Seats that were
-chosen by hand can earn three stars for whoever opens them.
-
-On the platform, each wish's mark is inside its own commuter's patch.
+question warns of that. A hint of the player's own goes on counting too, whatever the link has. Seats
+that were chosen by hand can earn three stars for whoever opens them.
 
 ## Limits
 
@@ -133,6 +132,7 @@ On the platform, each wish's mark is inside its own commuter's patch.
   milliseconds, one move may be lost.
 - A tab that still has the page from before there were stars keeps everyone's stars when it saves, but
   all saved seats then count as hinted.
+- A link's checksum catches accidents. It doesn't stop someone from working out a link that hides a hint.
 - The generator gives up after 200 tries, and that day may then have fewer commuters. It can still be
   solved. No such day is known, and they're estimated at under one Express day in ten million.
 
@@ -202,6 +202,21 @@ a ride covers, and which cells are floor or are at a door. Those are only tested
   tab takes them up before each move. So is reading a damaged record, with junk spliced into each place
   in one train's entries.
 
+**Links** ([link.stet](site/src/rules/link.stet), [attempt.stet](site/src/state/attempt.stet),
+[app.stet](site/src/app.stet))
+
+- Proved: the code in a link, read for the train that it was written for, gives exactly its seats and
+  whether a hint counts with them. No text is read unless it's just what Share would write for some
+  seating of the open train, so nobody gets part of one.
+- Proved: a link changes nothing if it can't be read, or if it has the seats that the player has.
+  Otherwise an empty car takes its seats, and one with anyone seated takes them just if the player has
+  agreed. That's only taken to be so after a yes to the page's question. A hint then counts just if it did
+  with the link's seats or the player's own.
+- Only tested: that later versions read a link the same way, for which published.tests pins four codes.
+  So is that the checksum catches a changed character or another puzzle's code, the link's length, copying
+  it, Undo, tidying the address, and that saving the seats leaves other puzzles' alone. A browser that
+  won't copy is only faked.
+
 **Hints** ([hint.stet](site/src/rules/hint.stet), [search.stet](site/src/rules/search.stet),
 [attempt.stet](site/src/state/attempt.stet))
 
@@ -224,7 +239,7 @@ a ride covers, and which cells are floor or are at a door. Those are only tested
 
 - Proved: after any action, the plan has the car and the commuters of the open train. Any journey
   that's playing is of that plan, and has a halt for each of that train's stops. No move, hint, Clear,
-  Undo, Redo or other tab changes a seat during it.
+  Undo, Redo, link or other tab changes a seat during it.
 - Only tested: that the open train is the one in the address, that the views draw it, and which seats
   Clear, Undo and Redo leave.
 
@@ -245,9 +260,9 @@ All that the page draws and says, the mouse, touch and keys, and the layout on a
 
 | In site/src | |
 |-|-|
-| rules/ | Shapes, the two rules, the generator, wishes, hints and stars, with no vars or views |
+| rules/ | Shapes, the two rules, the generator, wishes, hints, stars and links' codes, with no vars or views |
 | art/ | The drawings, where they go, and the journey as a function of time |
-| state/ | The player's work, the pointer, the keys, playback and saving |
+| state/ | The player's work, the pointer, the keys, playback, saving and sharing |
 | views/ | The parts of the page, whose styles are in site/css |
 
 A train's puzzle and wishes come from its name and its day alone, so a change to the generator changes
