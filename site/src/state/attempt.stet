@@ -155,6 +155,8 @@ fn Attempt.known_solution(self) -> Plan {
 
 // Takes a link's seats as one step, unless they'd replace the player's own without agreement.
 pub fn Attempt.receive(edit self, code: Str, is_agreed: Bool) -> Reception {
+  claim (result == :unreadable) == (link.read(@train, old @plan, code) is none)
+
   // The player's seats are never replaced unless they agree, nor by a link that can't be read.
   claim if (old @plan.has_anyone_sat() and not is_agreed) or result != :seated {
     identical(self, old self)
@@ -177,6 +179,14 @@ pub fn Attempt.receive(edit self, code: Str, is_agreed: Bool) -> Reception {
   }
 
   shared = link.read(@train, @plan, code) else return :unreadable
+
+  // Stating the round trip here keeps the proof quick.
+  prove every sender: Attempt {
+    if sender.code() returns sent and sent == code and sender.train == @train {
+      shared.plan == sender.plan and shared.is_hinted == sender.is_hinted
+    }
+  }
+
   if @plan.has_anyone_sat() and shared.plan != @plan and not is_agreed {
     return :must_ask(shared.is_hinted and not @is_hinted)
   }
