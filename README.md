@@ -138,9 +138,9 @@ that were chosen by hand can earn three stars for whoever opens them.
 
 ## What's proved, and what's only tested
 
-Each proof is about the calls that return, and supposes that the helpers which its claim calls return
-too. None says that the code can't panic or run for ever, so indexes, overflow and each `require` are
-checked at run time wherever they aren't proved.
+The proofs suppose that the code, and any helper that a claim calls, comes to an answer. None says that
+it can't panic or run for ever. Indexes, overflow and each `require` are checked at run time wherever they
+aren't proved.
 
 All the proofs take as given which cells a shape covers once it's turned and placed, which stretches
 a ride covers, and which cells are floor or are at a door. Those are only tested.
@@ -172,32 +172,34 @@ a ride covers, and which cells are floor or are at a door. Those are only tested
 
 **Wishes** ([wish.stet](site/src/rules/wish.stet), [wishing.stet](site/src/rules/wishing.stet))
 
-- Proved: a wish is open exactly while someone it concerns is waiting, and is then granted exactly as
-  the table above says.
-- Proved: every timetable has a solution that grants all of its wishes. Each is from a different
-  commuter, names only someone whose ride suits it, and no two name each other.
-- Only tested: that each train has its full number, that every kind comes up, and that they matter. On
-  days 1 to 100 some solution misses a wish on 75 days of Dawn, and on at least 96 of each other train.
-  That wishes never change is tested on the same days as the puzzles.
+- Proved: a wish is open exactly while someone it concerns is waiting. Otherwise it's granted or
+  missed exactly as the table above says.
+- Proved: every timetable has a solution that grants all of its wishes.
+- Partly proved: each wish is from a different commuter, names only someone whose ride suits it, and no
+  two name each other. Every wish is proved to pass the generator's checks for that, but the checks
+  themselves are only tested.
+- Only tested: that each train has its full number of wishes, that every kind comes up, and that they
+  matter. On days 1 to 100 some solution misses a wish on 75 days of Dawn, and on at least 96 of each other
+  train. That wishes never change is tested on the same days as the puzzles.
 
 **Stars** ([stars.stet](site/src/rules/stars.stet), [attempt.stet](site/src/state/attempt.stet))
 
 - Proved: nothing is earned until a solved train has left. It then earns one, two or three stars, exactly
   as above. Recording them raises that puzzle's best to them, never lowers it, and changes no other's.
 - Proved: a hint counts once it's taken, and no move, Undo or Redo ends that while anyone is seated. None
-  counts in an empty car. A train that's opened, or that takes up another tab's work, counts a hint just
-  if that work did and has someone seated.
+  counts in an empty car. With seats that are restored, or come from another tab, a hint counts exactly
+  when one did before.
 - Only tested: that Undo and Redo bring back a hint with its seats, that hints and stars are saved and
   read back, how old records are read, and the season ticket's entries and total.
 
 **Restoring saved seats** ([plan.stet](site/src/rules/plan.stet))
 
 - Proved: whatever was saved, the car, the commuters and their rides stay as they are, and nobody gets
-  a seat other than its saved one. A lawful seating comes back whole.
-- Proved: when passengers are seated as they ask, one is left on the platform only if its seat is off
-  the floor or someone else has it.
-- Proved: when a tab that's planning takes up another's lawful seating, it gets it whole. If nothing is
-  saved, it keeps its own.
+  a seat other than its saved one. Seats that keep rule 1 all come back.
+- Proved: when a tab that's planning takes up another tab's seats, it gets them all. If nothing is saved,
+  it keeps its own.
+- Partly proved: one bad saved seat doesn't cost the others theirs. The step that seats everyone is proved
+  to drop a seat only if it's off the floor or taken. That restoring keeps the rest is only tested.
 - Only tested: writing the seats to the browser's storage, finding the right train's there, and that a
   tab takes them up before each move. So is reading a damaged record, with junk spliced into each place
   in one train's entries.
@@ -205,17 +207,20 @@ a ride covers, and which cells are floor or are at a door. Those are only tested
 **Links** ([link.stet](site/src/rules/link.stet), [attempt.stet](site/src/state/attempt.stet),
 [app.stet](site/src/app.stet))
 
-- Proved: the code in a link, read for the train that it was written for, gives exactly its seats and
-  whether a hint counts with them. No text is read unless it's just what Share would write for some
-  seating of the open train, so nobody gets part of one.
-- Proved: a link changes nothing if it can't be read, or if it has the seats that the player has.
-  Otherwise an empty car takes its seats, and one with anyone seated takes them just if the player has
-  agreed. That's only taken to be so after a yes to the page's question. A hint then counts just if it did
-  with the link's seats or the player's own.
-- Only tested: that later versions read a link the same way, for which published.tests pins four codes.
-  So is that the checksum catches a changed character or another puzzle's code, the link's length, copying
-  it, Undo, tidying the address, and that saving the seats leaves other puzzles' alone. A browser that
-  won't copy is only faked.
+- Proved: a link's code gives exactly the seats that it was written from, and whether a hint counts with
+  them. It's read whole or not at all, and only if it's just what Share would write for the open train.
+- Proved: a link leaves the seats alone if it can't be read, or if the player has those very seats. An
+  empty car takes its seats. In the tab that opens it, any other seats are replaced only after a yes to
+  the question.
+- Proved: once a link's seats are taken, a hint counts exactly when one did with them or with the
+  player's own.
+- Only tested, of rule 10: putting the code in the link and getting it out again, and that the checksum
+  catches a changed character or another puzzle's code. So is that later versions read a link the same
+  way, for which published.tests pins four codes.
+- Only tested, of rule 11: that the player's saved seats are loaded before the car is judged to be empty,
+  and that other puzzles' seats are left alone.
+- Only tested: that a yes does bring the link's seats, Undo, tidying the address, the link's length and
+  copying it. The tests only fake a browser that won't copy.
 
 **Hints** ([hint.stet](site/src/rules/hint.stet), [search.stet](site/src/rules/search.stet),
 [attempt.stet](site/src/state/attempt.stet))
@@ -226,12 +231,11 @@ a ride covers, and which cells are floor or are at a door. Those are only tested
 - Proved: a hint moves nobody if the seats so far are part of the generator's solution, or of the one
   that the last hint was heading for.
 - Proved: a hint that's sure moves somebody exactly when no solution has everyone who's seated on the
-  same squares. The search overlooks no solution unless it gives up. That what it finds is a solution
-  is checked on every call.
+  same squares. It's unsure of that only if the search for any solution, wishes aside, gave up.
 - Proved: unless a hint is unsure about the wishes, it's right about whether they can all be granted
-  from the seats so far, and if they can, they still can after it. That what the search finds grants
-  them is checked on every call. A hint is only unsure about the seats if the search that ignores wishes
-  gave up.
+  from the seats so far, and if they can, they still can after it.
+- Proved: the search overlooks no solution unless it gives up. That what it finds is a solution, and
+  grants the wishes that it was asked to, is checked on every call.
 - Only tested: how seldom a hint is unsure, that a run of hints ends in a solution, and that the
   conductor's words match the hint. Its time was measured by hand.
 
