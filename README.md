@@ -62,6 +62,7 @@ the old text is set aside under `dinosaur-commute.replaced`.
 9. Only a departure that deserves them earns new stars, and a puzzle's best never falls.
 10. A link gives exactly the seats that it was copied from, today and in later versions of the page.
 11. A link never replaces a player's seats unless they agree, and never touches another puzzle's.
+12. A mark in the car is always the wish of the commuter that it's seen on.
 
 The brief doesn't say who goes first when several use the same stop. Here nobody makes way: to board,
 a passenger has to get past everyone who rides its first stretch, and to leave, everyone who rides
@@ -87,7 +88,9 @@ each other. Touching means side to side.
 
 A wish is open until everyone it concerns is seated, and then granted or missed, whichever stretch is
 showing. Wishes never refuse a seat or hold up Depart. On the platform, a wish's mark is inside its own
-commuter's patch.
+commuter's patch. In the car, it goes with its commuter, even in a drag. One that shows only faintly has no
+mark there, and nor has one while somebody is held over the mark's square. A held commuter passes over
+everyone else's marks and alarms.
 
 If the seats so far can be finished with every wish granted, a hint keeps that possible. If they can be
 finished only by missing one, it still moves nobody, and the conductor says that not every wish can be

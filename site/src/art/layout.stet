@@ -118,8 +118,8 @@ pub fn mark_on_platform(plan: Plan, who: Int) -> Pose {
 }
 
 // In the car it's at the bottom right of the pivot's square, so an alarm won't hide its state.
-pub fn mark_in_car(seat: Seat) -> Pose {
-  Pose { at: middle_of(seat.pivot).plus(Point { x: 24.0, y: 24.0 }), scale: 1.15 }
+pub fn mark_in_car(pivot: Point) -> Pose {
+  Pose { at: pivot.plus(Point { x: 24.0, y: 24.0 }), scale: 1.15 }
 }
 
 test "a pixel maps into the scene, whichever way the element has room to spare" {

@@ -23,6 +23,22 @@ pub live all = List
   .filled_by(game.plan.passengers.size, who => figure(who))
   .sorted_by(it => (Int(it.presence), it.presence == :waiting and game.is_held(it.who)))
 
+pub fn Figure.is_aloft(self) -> Bool { @presence is :lifted | :dragged }
+
+// A passenger's signs are its wish's marks and its alarm.
+pub type Part = body | signs
+
+// From the bottom up. Signs lie over their neighbors, but under anyone who's held over them.
+pub live layers: List<(Figure, Part)> = Part.all
+  .flat_map(part => @all.map(figure => (figure, part)))
+  .sorted_by(((figure, _)) => figure.is_aloft())
+
+// A mark would seem to be somebody else's if its wisher were faint, or had someone held over it.
+pub fn has_mark_in_car(figure: Figure) -> Bool {
+  seat = figure.passenger.seat else return false
+  figure.is_aloft() or (figure.presence == :aboard and not @contested.has(seat.pivot))
+}
+
 fn figure(who: Size) -> Figure {
   passenger = game.preview.passengers[who]
   if game.hand is some(hand) and hand.who == who and pointer.dragged_to is some(at) {
@@ -75,7 +91,7 @@ fn presence_of_seated(passenger: Passenger) -> Presence {
 pub live contested: List<Cell> = find_contested()
 
 fn find_contested() -> List<Cell> {
-  lifted = @all.first_where(it => it.presence is :lifted | :dragged) else return []
+  lifted = @all.first_where(it => it.is_aloft()) else return []
   if game.refusal is none { return [] }
   others = game.preview.passengers.filter(it => it.ride.meets(lifted.passenger.ride))
   lifted.passenger.cells().filter(cell => {

@@ -39,11 +39,15 @@ pub view Scene() {
       species = game.plan.passengers[hand.who].species
       <Footprint class="footprint landing coat-{species.name}" cells={seat.cells(species)}/>
     }
-    for figure in figures.all { <Commuter figure={figure}/> }
-    for wish in game.wishes key wish.who { <Marks wish={wish}/> }
-    for figure in figures.all {
-      if figure.presence == :aboard and figures.is_boxed_in(figure.who) {
-        <Alarm transform="translate({figure.pose.at.pair()})"/>
+    for (figure, part) in figures.layers key (figure.who, part) {
+      match part {
+        :body => <Commuter figure={figure}/>
+        :signs => {
+          if game.wish_of(figure.who) is some(wish) { <Marks wish={wish} figure={figure}/> }
+          if figure.presence == :aboard and figures.is_boxed_in(figure.who) {
+            <Alarm transform="translate({figure.pose.at.pair()})"/>
+          }
+        }
       }
     }
     for cell in figures.contested key (cell.x, cell.y) {
@@ -55,10 +59,9 @@ pub view Scene() {
   </svg>
 }
 
-// A wisher has one mark on its patch of platform, and another wherever it shows in the car.
-view Marks(wish: Wish) {
+// A wisher has one mark on its patch of platform, and another that goes with it in the car.
+view Marks(wish: Wish, figure: Figure) {
   live state = wish.state(game.preview)
-  live figure = figures.all.first_where(it => it.who == wish.who)
 
   <g class="marks coat-{game.plan.passengers[wish.who].species.name}">
     <Mark
@@ -66,10 +69,12 @@ view Marks(wish: Wish) {
       state={@state}
       transform={layout.mark_on_platform(game.plan, wish.who).transform()}
     />
-    if @figure is some(figure)
-        and figure.presence != :elsewhere
-        and figure.passenger.seat is some(seat) {
-      <Mark kind={wish.kind} state={@state} transform={layout.mark_in_car(seat).transform()}/>
+    if figures.has_mark_in_car(figure) {
+      <Mark
+        kind={wish.kind}
+        state={@state}
+        transform={layout.mark_in_car(figure.pose.at).transform()}
+      />
     }
   </g>
 }
