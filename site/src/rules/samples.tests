@@ -23,3 +23,6 @@ pub const misses_the_corner: List<Seat?> = [
 pub const the_pair: List<Seat?> = [seat_at(4, 1, facing: :west), seat_at(0, 2), none, none]
 pub const code_of_the_pair = "n52w13e------15039399"
 pub const hinted_code_of_the_pair = "h52w13e------b5e64c44"
+
+// This is of a solution to the first train that was found by hand, and grants its wish.
+pub const code_of_a_solution = "n52w13e21w42sb45d5c00"

@@ -1,6 +1,8 @@
 import test_tabs { BrowserTab, css, open_blank_tab, open_tab }
 import ../player { finish_by_hand, press_keys, whereabouts }
-import ../rules/samples { code_of_the_pair, hinted_code_of_the_pair, seat_at, the_pair }
+import ../rules/samples {
+  code_of_a_solution, code_of_the_pair, hinted_code_of_the_pair, seat_at, the_pair,
+}
 import ../rules/service { Train }
 
 with test_tabs
@@ -9,6 +11,7 @@ const first = Train { service: :dawn, day: 1 }
 const plain = "/?train=dawn&day=1"
 const link_to_the_pair = "{plain}&s={code_of_the_pair}"
 const hinted_link = "{plain}&s={hinted_code_of_the_pair}"
+const link_to_a_solution = "{plain}&s={code_of_a_solution}"
 
 const waits = "On the platform."
 const terry = "Seated at column 5, row 2, facing west."
@@ -126,6 +129,18 @@ test "the question warns of a hint that the link would bring" {
   address = each(link_to_the_pair, hinted_link)
   tab.visit(address)
   expect tab.has_text(css("dialog"), "A hint counts") == (address == hinted_link)
+}
+
+test "the question says how long Undo lasts, and Undo then brings back a three-star solution" {
+  tab = open_tab(link_to_a_solution)
+  tab.visit(link_to_the_pair)
+  expect tab.has_text(
+    css("dialog"),
+    "Undo can bring yours back only in this tab, and only until you reload or leave this puzzle",
+  )
+  tab.click("Use the link's seats")
+  tab.click("Undo")
+  expect tab.is_visible("4 of 4 seated") and tab.name_of(css(".forecast .rating")) == "3 stars"
 }
 
 test "a link that's cut short says so, and opens the puzzle with the player's own seats" {
