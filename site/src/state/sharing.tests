@@ -143,6 +143,51 @@ test "the question says how long Undo lasts, and Undo then brings back a three-s
   expect tab.is_visible("4 of 4 seated") and tab.name_of(css(".forecast .rating")) == "3 stars"
 }
 
+// What a player might do between using a link's seats and wanting their own back, with the words
+// that would warn of it.
+table Detour                    | warning: Str {
+  play_on                       | ""
+  open_the_season_ticket        | ""
+  play_another_puzzle_elsewhere | ""
+  turn_to_another_tab           | "only in this tab"
+  reload                        | "until you reload"
+  look_at_the_next_day          | "leave this puzzle"
+  look_at_another_train         | "leave this puzzle"
+  play_this_puzzle_elsewhere    | "play it in another tab"
+}
+
+test "whatever the player does next, Undo brings their seats back unless the question warned" {
+  var tab = open_with_my_seats()
+  tab.visit(link_to_the_pair)
+  question = tab.texts(css("dialog")).join("")
+  tab.click("Use the link's seats")
+  detour = each(Detour.all)
+  match detour {
+    :play_on => press_keys(tab, "h h d escape")
+    :open_the_season_ticket => {
+      tab.click("Day 1")
+      tab.press("escape")
+    }
+    :play_another_puzzle_elsewhere => open_tab("/?train=dawn&day=2").press("h")
+    :turn_to_another_tab => tab = open_tab(plain)
+    :reload => tab.reload()
+    :look_at_the_next_day => {
+      tab.click("Next day")
+      tab.click("Previous day")
+    }
+    :look_at_another_train => {
+      tab.click(css(".departures a", showing: "Early Bird"))
+      tab.back()
+    }
+    :play_this_puzzle_elsewhere => open_tab(plain).press("h")
+  }
+
+  if tab.is_visible("Back to the plan") { tab.click("Back to the plan") }
+  while tab.is_enabled("Undo") { tab.click("Undo") }
+  expect (whereabouts(tab) == mine) == detour.warning.is_empty()
+  expect question.contains(detour.warning)
+}
+
 test "a link that's cut short says so, and opens the puzzle with the player's own seats" {
   set_time_limit(120s)
   tab = open_with_my_seats()
