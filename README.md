@@ -117,8 +117,10 @@ the link instead. A commuter that's held over a refused seat counts as being whe
 
 The link opens its puzzle, ready for planning. An empty car takes the link's seats, and one that has
 those very seats, facing the same way, stays as it is. Otherwise the page asks first, and dismissing the
-question keeps the player's own. Taking the seats is one step for Undo, and they're saved. Once the link
-has been dealt with, the address is the plain one, so neither a reload nor Back brings the seats again.
+question keeps the player's own. Taking the seats is one step for Undo, and they're saved. The question says
+that Undo brings the player's own back only in that tab, and only until they reload, leave the puzzle or
+play it in another tab. Once the link has been dealt with, the address is the plain one, so neither a reload
+nor Back brings the seats again.
 
 If the seats are cut short, have been altered or are another puzzle's, the page says that it can't read
 them, and opens the puzzle with the player's own.

@@ -1,6 +1,6 @@
-import test_tabs { BoundingBox, BrowserTab, css, open_tab, wait }
+import test_tabs { BoundingBox, BrowserTab, css, open_blank_tab, open_tab, wait }
 import ./player { holds, notice, open_seated, presence, press_keys }
-import ./rules/samples { seat_at }
+import ./rules/samples { code_of_a_solution, hinted_code_of_the_pair, seat_at }
 import ./rules/search
 import ./rules/service { Service, Train }
 import ./rules/timetable { Timetable }
@@ -164,4 +164,19 @@ test "all fifty of the season ticket's entries show on a phone, with its pages a
 
   tab.click("Extinction Express, day 40: not begun")
   expect tab.address() == "/?train=express&day=40"
+}
+
+test "a link's longest question fits on a phone, with both of its buttons" {
+  (width, height) = each((667, 375), (390, 800))
+  tab = open_blank_tab()
+  tab.add_touch_screen()
+  tab.resize(width, height)
+  tab.visit("/?train=dawn&day=1&s={code_of_a_solution}")
+  tab.visit("/?train=dawn&day=1&s={hinted_code_of_the_pair}")
+  wait(1s)
+  expect tab.has_text(css("dialog"), "only in this tab")
+  expect tab.has_text(css("dialog"), "A hint counts") and tab.count(css("dialog button")) == 2
+  question = tab.bounding_box(css("dialog"))
+  expect holds(BoundingBox { x: 0.0, y: 0.0, width: F64(width), height: F64(height) }, question)
+  expect tab.bounding_boxes(css("dialog :is(h2, p, button)")).all(it => holds(question, it))
 }

@@ -32,6 +32,9 @@ pub action share() {
 
 pub fn dismiss() { @uncopied = none }
 
+const what_undo_can_do = "Undo can bring yours back only in this tab, and only until you reload or "
+  + "leave this puzzle, or play it in another tab."
+
 // Returns once the link has been dealt with, which may take an answer from the player.
 pub fn receive(code: Str) {
   match game.receive(code, false) {
@@ -50,7 +53,7 @@ pub fn receive(code: Str) {
 
       is_agreed = await dialog.confirm(
         "Replace your seats?",
-        detail: "This link has other seats for this puzzle. Undo can bring yours back.{warning}",
+        detail: "This link has other seats for this puzzle. {what_undo_can_do}{warning}",
         accept: "Use the link's seats",
         decline: "Keep mine",
         is_destructive: true,
