@@ -1,4 +1,4 @@
-import test_tabs { BrowserTab, css, open_blank_tab, open_tab }
+import test_tabs { BrowserTab, css, open_blank_tab, open_tab, wait }
 import ../player { finish_by_hand, press_keys, whereabouts }
 import ../rules/samples {
   code_of_a_solution, code_of_the_pair, hinted_code_of_the_pair, seat_at, the_pair,
@@ -129,6 +129,22 @@ test "the question warns of a hint that the link would bring" {
   address = each(link_to_the_pair, hinted_link)
   tab.visit(address)
   expect tab.has_text(css("dialog"), "A hint counts") == (address == hinted_link)
+}
+
+const hint_warning = "A hint counts with the link's seats, so they can earn only one star. "
+  + "Clearing the car ends that."
+
+test "an empty car that takes a link's hint says so, until the player is done with it" {
+  tab = open_tab(hinted_link)
+  expect whereabouts(tab) == pair_seated and not is_asking(tab) and tab.is_visible(hint_warning)
+  press_keys(tab, "n backspace n n n up escape ]")
+  wait(1m)
+  expect tab.is_visible(hint_warning)
+  tab.click(each("Dismiss", "Clear", "Next day"))
+  expect not tab.is_visible(hint_warning)
+  tab.press("h")
+  expect not tab.is_visible(hint_warning)
+  expect not open_tab(link_to_the_pair, browser: "friend").has_text(css("body"), "hint")
 }
 
 test "the question says how long Undo lasts, and Undo then brings back a three-star solution" {
