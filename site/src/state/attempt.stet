@@ -25,6 +25,7 @@ pub type Attempt {
   timetable: Timetable,
   pub readonly plan: Plan,
   pub readonly is_hinted: Bool,
+  pub readonly warns_of_hint: Bool = false,
   pub readonly last_hint: Hint? = none,
   pub readonly history: History<Work> = History.new(),
   pub readonly film: Film? = none,
@@ -45,6 +46,11 @@ pub type Attempt {
   claim if @is_hinted { @plan.has_anyone_sat() }
   claim every method except [catch_up] {
     if old @is_hinted and @plan.has_anyone_sat() { @is_hinted }
+  }
+  // The warning of a link's hint stays for as long as it's true, unless it's dismissed.
+  claim if @warns_of_hint { @is_hinted }
+  claim every method except [dismiss_warning] {
+    if old @warns_of_hint and @is_hinted { @warns_of_hint }
   }
 
 pub fn Attempt.new(train: Train, saved: Work) -> Attempt {
@@ -154,12 +160,26 @@ fn Attempt.known_solution(self) -> Plan {
 }
 
 // Takes a link's seats as one step, unless they'd replace the player's own without agreement.
-pub fn Attempt.receive(edit self, code: Str, is_agreed: Bool) -> Reception {
+// `was_warned` is whether the question that they agreed to told of a hint.
+pub fn Attempt.receive(
+  edit self,
+  code: Str,
+  is_agreed: Bool,
+  was_warned: Bool = false,
+) -> Reception {
   claim (result == :unreadable) == (link.read(@train, old @plan, code) is none)
 
   // The player's seats are never replaced unless they agree, nor by a link that can't be read.
   claim if (old @plan.has_anyone_sat() and not is_agreed) or result != :seated {
     identical(self, old self)
+  }
+
+  // A link never makes a hint count without a warning, here or in the question about the player's
+  // seats. One that makes no hint count brings no warning.
+  claim if @is_hinted and not old @is_hinted {
+    @warns_of_hint or (was_warned and old @plan.has_anyone_sat())
+  } else {
+    old @warns_of_hint or not @warns_of_hint
   }
 
   // A link from any attempt at this train gives exactly its seats, and they're asked about only if
@@ -194,6 +214,8 @@ pub fn Attempt.receive(edit self, code: Str, is_agreed: Bool) -> Reception {
   @adopt(shared.plan, is_hinted: shared.is_hinted)
   :seated
 }
+
+pub fn Attempt.dismiss_warning(edit self) { @warns_of_hint = false }
 
 // Each new step comes through here.
 fn Attempt.adopt(edit self, take changed: Plan, is_hinted: Bool = false) {

@@ -147,6 +147,22 @@ test "an empty car that takes a link's hint says so, until the player is done wi
   expect not open_tab(link_to_the_pair, browser: "friend").has_text(css("body"), "hint")
 }
 
+// The second tab works on the puzzle while the question is open, so that may be out of date.
+test "a link's hint is told of, whatever the car had before the question and has after it" {
+  set_time_limit(120s)
+  cars = ["", "n n up escape", "h"]
+  (before, after) = (each(cars[1..]), each(cars))
+  other = open_tab(plain)
+  press_keys(other, before)
+  tab = open_tab(hinted_link)
+  was_warned = tab.has_text(css("dialog"), "A hint counts")
+  other.click("Clear")
+  press_keys(other, after)
+  tab.click("Use the link's seats")
+  expect whereabouts(tab) == pair_seated and was_warned == (before != "h")
+  expect tab.is_visible(hint_warning) == (after == "" or (after != "h" and not was_warned))
+}
+
 test "the question says how long Undo lasts, and Undo then brings back a three-star solution" {
   tab = open_tab(link_to_a_solution)
   tab.visit(link_to_the_pair)
