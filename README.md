@@ -63,6 +63,7 @@ the old text is set aside under `dinosaur-commute.replaced`.
 10. A link gives exactly the seats that it was copied from, today and in later versions of the page.
 11. A link never replaces a player's seats unless they agree, and never touches another puzzle's.
 12. A mark in the car is always the wish of the commuter that it's seen on.
+13. A link never makes a hint count without the page saying so.
 
 The brief doesn't say who goes first when several use the same stop. Here nobody makes way: to board,
 a passenger has to get past everyone who rides its first stretch, and to leave, everyone who rides
@@ -129,6 +130,12 @@ A hint that counts with the seats goes with the link, or sharing would turn one 
 those seats are taken, it counts like any other until the car is next empty, even after Undo, and the
 question warns of that. A hint of the player's own goes on counting too, whatever the link has. Seats
 that were chosen by hand can earn three stars for whoever opens them.
+
+If an empty car takes a link's hint, a warning over the timetable says at once that it counts, that the
+seats can earn only one star, and that clearing the car ends that. The same warning comes after a question
+that didn't tell of the hint, as when another tab has ended the player's own meanwhile. It stays until it's
+dismissed, the car is empty or another puzzle is open. It isn't saved, so a reload ends it too, and neither
+Undo nor Redo brings it back.
 
 ## Limits
 
@@ -282,4 +289,5 @@ Of Stet's own parts, it uses the look, icons, widgets/dialog, widgets/shortcuts,
 extra/gestures, extra/undo and, for the season ticket, extra/data_table. It leaves that table's
 pagination, which can't count as many pages as there are days for. The timetable isn't a data table,
 since it's a chart of bars. The conductor's words aren't toasts, since they have to stay for as long as
-they're true, and wishes aren't in tooltips, which a finger can't open.
+they're true. Nor is the warning of a link's hint, since a toast covers the rides' buttons on a phone.
+Wishes aren't in tooltips, which a finger can't open.

@@ -29,6 +29,8 @@
   .timetable h2 { font-size: 0.82rem; white-space: nowrap }
   .timetable > header p { font-size: 0.78rem }
 
+  .hint-warning { padding-block: 0; font-size: 0.75rem }
+
   /* The help has these too. */
   .timetable .house-rules { display: none }
 

@@ -180,3 +180,28 @@ test "a link's longest question fits on a phone, with both of its buttons" {
   expect holds(BoundingBox { x: 0.0, y: 0.0, width: F64(width), height: F64(height) }, question)
   expect tab.bounding_boxes(css("dialog :is(h2, p, button)")).all(it => holds(question, it))
 }
+
+test "the warning of a link's hint is in sight, and covers neither the floor nor a button" {
+  set_time_limit(120s)
+  (width, height) = each((667, 375), (390, 800), (320, 480), (700, 481), (1280, 800))
+  tab = open_blank_tab()
+  tab.add_touch_screen()
+  tab.resize(width, height)
+  tab.visit("/?train=dawn&day=1&s={hinted_code_of_the_pair}")
+  wait(1m)
+  window = BoundingBox { x: 0.0, y: 0.0, width: F64(width), height: F64(height) }
+  (warning, floor) = (tab.bounding_box(css(".hint-warning")), tab.bounding_box(css(".floor")))
+  expect holds(window, warning) and holds(warning, tab.bounding_box(css(".hint-warning p")))
+  expect not warning.overlaps(floor)
+  for button in tab.bounding_boxes(css("a, input, button:not(.hint-warning *)")) {
+    expect not warning.overlaps(button)
+  }
+
+  // The scene would otherwise shift under a finger when the warning goes.
+  stage = tab.bounding_box(css(".stage"))
+  tab.tap(css(".rides li:last-child .ride"))
+  expect tab.count(css(".figure.held")) == 1
+  tab.tap("Dismiss")
+  expect tab.count(css(".hint-warning")) == 0
+  expect tab.bounding_box(css(".stage")).height == stage.height
+}

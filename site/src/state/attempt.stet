@@ -47,7 +47,8 @@ pub type Attempt {
   claim every method except [catch_up] {
     if old @is_hinted and @plan.has_anyone_sat() { @is_hinted }
   }
-  // The warning of a link's hint stays for as long as it's true, unless it's dismissed.
+  // Only a link brings the warning of a hint. It stays while it's true, unless it's dismissed.
+  claim every method except [receive] { old @warns_of_hint or not @warns_of_hint }
   claim if @warns_of_hint { @is_hinted }
   claim every method except [dismiss_warning] {
     if old @warns_of_hint and @is_hinted { @warns_of_hint }
@@ -211,7 +212,9 @@ pub fn Attempt.receive(
     return :must_ask(shared.is_hinted and not @is_hinted)
   }
 
+  knows_of_hint = @is_hinted or (was_warned and @plan.has_anyone_sat())
   @adopt(shared.plan, is_hinted: shared.is_hinted)
+  if @is_hinted and not knows_of_hint { @warns_of_hint = true }
   :seated
 }
 
@@ -235,6 +238,7 @@ fn Attempt.show(edit self, take plan: Plan, is_hinted: Bool) {
   proved require is_same_puzzle(plan, @plan) and @film is none
 
   @is_hinted = (@is_hinted or is_hinted) and plan.has_anyone_sat()
+  @warns_of_hint = @warns_of_hint and @is_hinted
   @plan = plan
 }
 
@@ -268,7 +272,7 @@ pub fn Attempt.catch_up(edit self, saved: Work) {
   is_hinted = saved.is_hinted and latest.has_anyone_sat()
   if latest == @plan and is_hinted == @is_hinted { return }
   @history.clear()
-  (@plan, @is_hinted) = (latest, is_hinted)
+  (@plan, @is_hinted, @warns_of_hint) = (latest, is_hinted, @warns_of_hint and is_hinted)
 }
 
 // Returns false if the plan isn't solved.

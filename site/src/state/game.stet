@@ -25,6 +25,7 @@ pub live train = @attempt.train
 pub live plan = @attempt.plan
 pub live film = @attempt.film
 pub live wishes = @attempt.wishes()
+pub live warns_of_hint = @attempt.warns_of_hint
 
 // A hint is news until its passenger is moved or let go, since either of those replaces the hand.
 pub live fresh_hint: Hint? = if @hand?.is_hinted == true { @attempt.last_hint } else { none }
@@ -164,9 +165,11 @@ pub fn take_hint() {
 pub fn link() -> Text { address.to_share(@train, @attempt.code()) }
 
 // A link comes with a newly loaded page, so nobody is chosen and no journey is playing.
-pub fn receive(code: Str, is_agreed: Bool) -> Reception {
-  change((edit it) => it.receive(code, is_agreed))
+pub fn receive(code: Str, is_agreed: Bool, was_warned: Bool = false) -> Reception {
+  change((edit it) => it.receive(code, is_agreed, was_warned: was_warned))
 }
+
+pub fn dismiss_warning() { @attempt.dismiss_warning() }
 
 pub fn undo() {
   if @refusal is none { change((edit it) => it.undo()) }

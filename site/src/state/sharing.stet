@@ -58,7 +58,7 @@ pub fn receive(code: Str) {
         decline: "Keep mine",
         is_destructive: true,
       )
-      if is_agreed { _ = game.receive(code, true) }
+      if is_agreed { _ = game.receive(code, true, was_warned: brings_a_hint) }
     }
   }
 }

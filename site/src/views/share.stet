@@ -1,4 +1,4 @@
-// The Share button, and the link itself if the browser wouldn't copy it.
+// The Share button, the link itself if the browser wouldn't copy it, and the warning of a link's hint.
 import browser
 import icons { Icon }
 import widgets/dialog
@@ -35,4 +35,16 @@ pub view ShareButton() {
       ></textarea>
     </dialog.Dialog>
   }
+}
+
+// This takes room of its own, since a toast would cover the rides' buttons on a phone.
+pub view HintWarning() {
+  <div id="hint-warning" class="hint-warning" on.mount={Window.scroll_into_view("hint-warning")}>
+    <p role="alert">
+      "A hint counts with the link's seats, so they can earn only one star. Clearing the car ends that."
+    </p>
+    <button class="ghost icon" aria-label="Dismiss" on.click={game.dismiss_warning()}>
+      <Icon name={icons.x}/>
+    </button>
+  </div>
 }

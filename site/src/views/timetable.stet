@@ -9,6 +9,7 @@ import ../state/playback
 import ../words
 import ./help { HouseRules }
 import ./scene { Alarm }
+import ./share { HintWarning }
 import ./wishes { WishList }
 
 pub view Timetable() {
@@ -16,6 +17,7 @@ pub view Timetable() {
   live seated = game.preview.passengers.count(it => it.seat is not none)
 
   <section class="timetable" aria-label="Timetable">
+    if game.warns_of_hint { <HintWarning/> }
     <header>
       <h2>{words.stretch_name(game.stretch)}</h2>
       <p>"{@seated} of {game.plan.passengers.size} seated"</p>
