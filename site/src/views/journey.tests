@@ -1,5 +1,6 @@
-import test_tabs { BrowserTab, becomes_true, css, open_tab, wait }
+import test_tabs { BrowserTab, becomes_true, css, open_blank_tab, open_tab, wait }
 import ../player { notice, press_keys }
+import ../rules/samples { code_of_a_solution }
 
 with test_tabs
 
@@ -113,4 +114,45 @@ test "a second departure plays from the start, even if the first was left paused
   tab.click("Depart")
   wait(2s)
   expect doings(tab) == "boarding boarding waiting waiting"
+}
+
+const solved = "/?train=dawn&day=1&s={code_of_a_solution}"
+
+// Presses whatever is at this point of a page that hasn't been scrolled.
+fn press_at(tab: BrowserTab, x: F64, y: F64, is_touch: Bool) {
+  if is_touch {
+    tab.finger_down(css("body"), x, y)
+    tab.finger_up()
+  } else {
+    tab.point_at(css("body"), x, y)
+    tab.pointer_down()
+    tab.pointer_up()
+  }
+}
+
+test "a slow second press on Depart doesn't skip the journey, and then Next train works" {
+  (width, is_touch) = each((390, true), (1280, false))
+  tab = open_blank_tab()
+  if is_touch { tab.add_touch_screen() }
+  tab.set_frame_rate(5)
+  tab.resize(width, 800)
+  tab.visit(solved)
+  depart = tab.bounding_box("Depart")
+  for pause in [500ms, 1s, 1.5s] {
+    press_at(tab, depart.x + depart.width / 2.0, depart.y + depart.height / 2.0, is_touch)
+    expect tab.address() == "/?train=dawn&day=1" and tab.is_visible("Pause")
+    expect tab.name_of(css(".day .rating")) == "3 stars"
+    wait(pause)
+  }
+
+  press_at(tab, depart.x + depart.width / 2.0, depart.y + depart.height / 2.0, is_touch)
+  expect tab.address() == "/?train=early&day=1"
+}
+
+test "Next train doesn't wait once the journey has been skipped to its end" {
+  tab = departed()
+  tab.click("Skip to the end")
+  if each(false, true) { tab.click("Watch again") }
+  tab.click("Next train")
+  expect tab.address() == "/?train=early&day=1"
 }
