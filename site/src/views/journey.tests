@@ -156,3 +156,39 @@ test "Next train doesn't wait once the journey has been skipped to its end" {
   tab.click("Next train")
   expect tab.address() == "/?train=early&day=1"
 }
+
+// The very last train has no Next train to take Depart's place.
+test "on any screen, no press where Depart was disturbs a journey's first two seconds" {
+  set_time_limit(120s)
+  is_touch = each(false, true)
+  tab = open_blank_tab()
+  if is_touch { tab.add_touch_screen() }
+  tab.set_frame_rate(2)
+  tab.visit(each("/?train=dawn&day=1", "/?train=express&day={Int.max_value()}"))
+  address = tab.address()
+  press_keys(tab, "h ".repeat(12))
+  for (width, height) in [(320, 640), (667, 375), (833, 600), (1153, 600), (1600, 800)] {
+    tab.resize(width, height)
+    depart = tab.bounding_box("Depart")
+    tab.click("Depart")
+    wait(300ms)
+    for (across, down) in [(0.5, 0.5), (0.02, 0.05), (0.98, 0.05), (0.02, 0.95), (0.98, 0.95)] {
+      wait(320ms)
+      press_at(tab, depart.x + depart.width * across, depart.y + depart.height * down, is_touch)
+      expect tab.address() == address and tab.is_visible("Pause")
+      expect tab.is_enabled("Skip to the end") and notice(tab).starts_with("This is Amber Gate.")
+    }
+
+    tab.click("Back to the plan")
+  }
+}
+
+test "the two seconds are by the clock, and pass while the journey is paused" {
+  tab = departed()
+  tab.click("Pause")
+  wait(1.9s)
+  expect tab.is_disabled("Next train")
+  wait(100ms)
+  tab.click("Next train")
+  expect tab.address() == "/?train=early&day=1"
+}
