@@ -19,6 +19,7 @@ only been tried in Chromium.
   door is lit. The count of those seated is of the whole train.
 - **Choose** a commuter that has a mark to read its wish. They're all listed under the rides too.
 - **Depart** once everyone has a seat and nobody is boxed in. The desk shows the stars that it would earn.
+  Next train takes Depart's place, so it waits for two seconds, or until the journey is skipped to its end.
 - **Share**, beside the question mark, copies a link to the puzzle and its seats.
 
 It can all be done from the keyboard, and the question mark lists the keys.

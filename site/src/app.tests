@@ -1,6 +1,6 @@
 import json
 import random
-import test_tabs { BrowserTab, css, open_blank_tab, open_tab }
+import test_tabs { BrowserTab, css, open_blank_tab, open_tab, wait }
 import ./player { press_keys }
 import ./rules/service { Day, Service, Train }
 
@@ -58,6 +58,7 @@ test "departing ticks off the train, and the next one starts with its planning" 
   press_keys(tab, "h h h h")
   expect tab.count(css(".finished")) == 0
   tab.press("d")
+  wait(2s)
   tab.click("Next train")
   expect tab.address() == "/?train=early&day=1" and tab.is_disabled("Depart")
   tab.reload()
@@ -106,6 +107,7 @@ const apology = "Some saved work couldn't be read, and has been lost."
 test "a train that this version doesn't know costs no other its work, and is mentioned once" {
   tab = open_tab("/")
   press_keys(tab, "h h h h d")
+  wait(2s)
   tab.click("Next train")
   press_keys(tab, "h h")
   record = tab.stored(:local, "dinosaur-commute") else panic("there's work")

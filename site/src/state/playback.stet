@@ -6,8 +6,19 @@ pub var is_paused = false
 
 pub live is_over = game.film is some(film) and @time >= film.length()
 
+// For this long, a press where Depart was is taken to be a second press on Depart.
+pub live has_just_left = pull_out.running
+
+action pull_out() {
+  restart if running
+
+  await sleep(2s)
+}
+
 pub fn depart() {
-  if game.depart() { replay() }
+  if not game.depart() { return }
+  replay()
+  pull_out()
 }
 
 pub fn replay() {
@@ -17,7 +28,10 @@ pub fn replay() {
 
 pub fn toggle_pause() { @is_paused = not @is_paused }
 
-pub fn skip() { wind_to(game.film?.length() else return) }
+pub fn skip() {
+  wind_to(game.film?.length() else return)
+  pull_out.stop()
+}
 
 // Shows a stretch of the line. In the film, that's from the moment that the doors have shut.
 pub fn scrub_to(stretch: Int) {

@@ -89,7 +89,13 @@ pub view JourneyDesk(film: Film) {
         <Icon name={icons.skip_forward}/><span>"Skip to the end"</span>
       </button>
       if game.train.following() is some(next) {
-        <a class="button onward" class.primary={playback.is_over} href={address.of(next)}>
+        <a
+          class="button onward"
+          class.primary={playback.is_over}
+          role="link"
+          href={if not playback.has_just_left { address.of(next) }}
+          aria-disabled={playback.has_just_left}
+        >
           "Next train" <Icon name={icons.arrow_right}/>
         </a>
       }
