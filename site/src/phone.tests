@@ -60,6 +60,38 @@ test "so does every train, while planning, during the journey and at its end" {
   expect_all_to_show(tab, size, [".floor", ".ending"])
 }
 
+const wide_and_low = [(993, 411), (1096, 411), (1000, 450), (960, 490), (1280, 550), (1600, 375)]
+
+fn open_on(address: Str, is_touch: Bool) -> BrowserTab {
+  tab = open_blank_tab()
+  if is_touch { tab.add_touch_screen() }
+  tab.set_frame_rate(2)
+  tab.visit(address)
+  tab
+}
+
+test "a wide, low screen shows the scene and the controls, and scrolls to every ride and wish" {
+  set_time_limit(120s)
+  tab = open_on(each("/?train=express&day=37", "/?train=dawn&day=1"), each(false, true))
+  for size in wide_and_low {
+    tab.resize(size.0, size.1)
+    tab.reload()
+    expect_all_to_show(tab, size, [".floor", ".door", ".ticket", ".figure"])
+    list = tab.bounding_box(css(".timetable"))
+    expect holds(list, tab.bounding_box(css(".rides li:first-child")))
+    tab.scroll_by(css(".rides li:first-child"), 0.0, 2000.0)
+    wait(1s)
+    expect holds(list, tab.bounding_box(css(".wishes li:last-child")))
+  }
+
+  tab.reload()
+  press_keys(tab, "h ".repeat(12) + "d")
+  for size in wide_and_low {
+    tab.resize(size.0, size.1)
+    expect_all_to_show(tab, size, [".floor"])
+  }
+}
+
 test "the line stays in sight when the rides are scrolled to the last" {
   size = each(on_its_side)
   tab = open_tab("/?train=express&day=37")
