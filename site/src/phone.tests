@@ -1,3 +1,4 @@
+import json
 import test_tabs { BoundingBox, BrowserTab, css, open_blank_tab, open_tab, wait }
 import ./player { holds, notice, open_seated, presence, press_keys }
 import ./rules/samples { code_of_a_solution, hinted_code_of_the_pair, seat_at }
@@ -90,6 +91,40 @@ test "a wide, low screen shows the scene and the controls, and scrolls to every 
     tab.resize(size.0, size.1)
     expect_all_to_show(tab, size, [".floor"])
   }
+}
+
+// These are on both sides of each size at which the style sheets change the layout.
+const widths = [667, 832, 833, 992, 993, 1152, 1153, 2560]
+const heights = [375, 480, 481, 575, 576, 666]
+
+fn expect_the_controls_on_every_wide_screen(tab: BrowserTab, in_the_stage: Str) {
+  for width in widths {
+    for height in heights {
+      tab.resize(width, height)
+      window = BoundingBox { x: 0.0, y: 0.0, width: F64(width), height: F64(height) }
+      (stage, desk) = (tab.bounding_box(css(".stage")), tab.bounding_box(css(".desk")))
+      expect holds(window, stage) and holds(window, desk) and not stage.overlaps(desk)
+      expect tab.bounding_boxes(css(in_the_stage)).all(it => holds(stage, it))
+      expect tab.bounding_boxes(css(".notice p, .desk :is(button, a)")).all(it => holds(desk, it))
+      expect tab.bounding_boxes(css(".tile")).all(it => it.width >= 28.0)
+    }
+  }
+}
+
+// The Express has the tallest scene, and a long day with every star makes the tallest masthead.
+test "every screen that's wider than it's tall shows the scene and the controls at once" {
+  set_time_limit(120s)
+  day = each(37, Int.max_value())
+  tab = open_on("/?train=express&day={day}", each(false, true))
+  trains = Service.all.map(service => Train { service, day })
+  record = json.fill(`{"visited":?,"finished":?}`, trains, trains + trains + trains)
+  tab.store(:local, "dinosaur-commute", record)
+  expect tab.count(css(".masthead .won")) == 18
+  expect_the_controls_on_every_wide_screen(tab, ".floor, .door, .ticket, .figure")
+  press_keys(tab, "h ".repeat(12) + "d")
+  tab.click("Skip to the end")
+  wait(2s)
+  expect_the_controls_on_every_wide_screen(tab, ".floor, .ending")
 }
 
 test "the line stays in sight when the rides are scrolled to the last" {
