@@ -32,9 +32,9 @@ it isn't sure. That may happen for at most one in a hundred first seats of the E
 seats and not time, so every device gives the same hint. The longest takes up to about half a second on a
 desktop, so a device that's over four times slower may need more than two.
 
-On a phone that's on its side, the scene and the controls show at once, with floor squares at least 28
-pixels wide from 667 by 375 up. Only the list of rides and wishes scrolls, and the rules are left to the
-help.
+On every screen that's wider than it's tall, from 667 by 375 up, the scene, the conductor's words and the
+buttons show at once, with floor squares at least 28 pixels wide. On one that's up to 480 pixels tall, such
+as a phone on its side, only the list of rides and wishes scrolls, and the rules are left to the help.
 
 There are five trains, with 4 to 12 commuters, and each has a new puzzle for every numbered day. The
 address names the puzzle, so a link shares it. The browser remembers each train's seats. Tabs that

@@ -1,4 +1,10 @@
-@media (max-width: 72rem) {
+/* A finger's buttons are wider, and with their names they need the gaps too. */
+@media (pointer: coarse) and (72rem < width < 75rem) {
+  .tools { gap: 0 }
+}
+
+/* The desk is narrow on a low screen too, since sideways.css puts it beside the scene. */
+@media (max-width: 72rem), (max-height: 30rem) {
   main { grid-template-columns: minmax(0, 1fr) 24rem }
   .masthead { column-gap: 1rem }
   .masthead h1 { font-size: 1.2rem }

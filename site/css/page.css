@@ -3,7 +3,6 @@
   display: grid;
   grid-template-rows: auto minmax(0, 1fr);
   height: 100dvh;
-  min-height: 36rem;
 }
 
 /* Stars and long days widen the board. The title wraps first, and then the row does. */

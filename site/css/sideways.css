@@ -1,7 +1,7 @@
-/* On a phone that's on its side, the scene has the full height, with all the rest beside it. Only
-   the list of rides and wishes scrolls. */
-@media (orientation: landscape) and (max-height: 30rem) and (max-width: 62rem) {
-  .page { display: grid; height: 100dvh; min-height: 0 }
+/* On a phone that's on its side, or any screen as low, the scene has the full height, with all the
+   rest beside it. Only the list of rides and wishes scrolls. */
+@media (orientation: landscape) and (max-height: 30rem) {
+  .page { display: grid; height: 100dvh }
 
   main {
     display: grid;
@@ -15,8 +15,7 @@
   .departures b { font-size: 0.9rem }
 
   .stage { height: auto }
-  .ending { top: 50%; font-size: 0.88rem }
-  .ending h2 { font-size: 1.2rem }
+  .ending { top: 50% }
 
   .desk { gap: 0; padding: 0.1rem 0.4rem 0.35rem; border-left: 1px solid var(--border) }
   .notice { height: 3.4rem; padding-inline: 0.2rem; font-size: 0.88rem }

@@ -93,9 +93,9 @@ test "a wide, low screen shows the scene and the controls, and scrolls to every 
   }
 }
 
-// These are on both sides of each size at which the style sheets change the layout.
-const widths = [667, 832, 833, 992, 993, 1152, 1153, 2560]
-const heights = [375, 480, 481, 575, 576, 666]
+// These take in both sides of each size at which the style sheets change the layout.
+const widths = [667, 832, 833, 993, 1152, 1153, 1199, 1200, 2560]
+const heights = [375, 480, 481, 576, 577, 666]
 
 fn expect_the_controls_on_every_wide_screen(tab: BrowserTab, in_the_stage: Str) {
   for width in widths {
@@ -120,11 +120,14 @@ test "every screen that's wider than it's tall shows the scene and the controls 
   record = json.fill(`{"visited":?,"finished":?}`, trains, trains + trains + trains)
   tab.store(:local, "dinosaur-commute", record)
   expect tab.count(css(".masthead .won")) == 18
-  expect_the_controls_on_every_wide_screen(tab, ".floor, .door, .ticket, .figure")
-  press_keys(tab, "h ".repeat(12) + "d")
-  tab.click("Skip to the end")
-  wait(2s)
-  expect_the_controls_on_every_wide_screen(tab, ".floor, .ending")
+  if each(false, true) {
+    expect_the_controls_on_every_wide_screen(tab, ".floor, .door, .ticket, .figure")
+  } else {
+    press_keys(tab, "h ".repeat(12) + "d")
+    tab.click("Skip to the end")
+    wait(2s)
+    expect_the_controls_on_every_wide_screen(tab, ".floor, .ending")
+  }
 }
 
 test "the line stays in sight when the rides are scrolled to the last" {
@@ -146,7 +149,9 @@ test "the conductor's longest words have room, and don't move the scene, on any 
   })
 
   tab = open_seated(train, seats)
-  for (width, height) in [(844, 390), (667, 375), (360, 800), (390, 800), (833, 600), (1280, 800)] {
+  for (width, height) in [
+    (844, 390), (667, 375), (360, 800), (390, 800), (833, 600), (1280, 800), (1600, 375),
+  ] {
     tab.resize(width, height)
     expect notice(tab).size > 100 and tab.is_visible("Show me")
     (words, stage) = (tab.bounding_box(css(".notice p")), tab.bounding_box(css(".stage")))
@@ -172,7 +177,9 @@ test "a long wish has room on the desk, on any screen" {
   set_time_limit(120s)
   tab = open_tab("/?train=express&day=1")
   tab.click(css(".ride", showing: "Stella"))
-  for (width, height) in [(844, 390), (667, 375), (360, 800), (390, 800), (833, 600), (1153, 800)] {
+  for (width, height) in [
+    (844, 390), (667, 375), (360, 800), (390, 800), (833, 600), (1153, 800), (1600, 375),
+  ] {
     tab.resize(width, height)
     expect notice(tab).ends_with("to share a square with Brenda (open).")
     expect holds(tab.bounding_box(css(".notice")), tab.bounding_box(css(".notice p")))
@@ -190,7 +197,10 @@ test "the forecast and the paper have room, even if five wishes are missed" {
   ) else panic("they can all be missed")
   tab = open_seated(timetable.train, worst.seats())
   tab.set_frame_rate(2)
-  sizes = [(844, 390), (667, 375), (360, 640), (390, 800), (833, 600), (1153, 600)]
+  sizes = [
+    (844, 390), (667, 375), (360, 640), (390, 800), (833, 600), (1153, 600), (833, 481),
+    (1600, 375),
+  ]
   tab.click(css(".ride", showing: "Hank"))
   for (width, height) in sizes {
     tab.resize(width, height)
