@@ -36,13 +36,18 @@ On every screen that's wider than it's tall, from 667 by 375 up, the scene, the 
 buttons show at once, with floor squares at least 28 pixels wide. On one that's up to 480 pixels tall, such
 as a phone on its side, only the list of rides and wishes scrolls, and the rules are left to the help.
 
-There are five trains, with 4 to 12 commuters, and each has a new puzzle for every numbered day. The
-address names the puzzle, so a link shares it. The browser remembers each train's seats. Tabs that
+There are five trains, with 4 to 12 commuters, and each has a puzzle for every numbered day. Some are
+repeats. Of Dawn's first 365 days, 46 have the same commuters and rides as an earlier one, and 6 of those
+have its wish too. Of its first 1,000, 284 are repeats. Early Bird first repeats on day 843, and the other
+three not before day 16,000.
+
+The address names the puzzle, so a link shares it. The browser remembers each train's seats. Tabs that
 have the same train open show the same seats, and a move in one starts Undo afresh in the others. A tab
 that's playing the journey catches up when it goes back to the plan.
 
 A saved entry that can't be read costs only itself. The page says so once, when it next saves, and
-the old text is set aside under `dinosaur-commute.replaced`.
+the old text is set aside under `dinosaur-commute.replaced`. A saved seat that reads well but doesn't fit
+is dropped without a message.
 
 ## The rules
 
@@ -62,7 +67,7 @@ the old text is set aside under `dinosaur-commute.replaced`.
    be missed when none need be.
 9. Only a departure that deserves them earns new stars, and a puzzle's best never falls.
 10. A link gives exactly the seats that it was copied from, today and in later versions of the page.
-11. A link never replaces a player's seats unless they agree, and never touches another puzzle's.
+11. A link never replaces a player's saved seats unless they agree, and never touches another puzzle's.
 12. A mark in the car is always the wish of the commuter that it's seen on.
 13. A link never makes a hint count without the page saying so.
 
@@ -145,6 +150,8 @@ Undo nor Redo brings it back.
   milliseconds, one move may be lost.
 - A tab that still has the page from before there were stars keeps everyone's stars when it saves, but
   all saved seats then count as hinted.
+- A link asks only about seats that the browser still has saved. After the site's data is erased, a link
+  in a second tab may replace those that are left on the first one's screen.
 - A link's checksum catches accidents. It doesn't stop someone from working out a link that hides a hint.
 - The generator gives up after 200 tries, and that day may then have fewer commuters. It can still be
   solved. No such day is known, and they're estimated at under one Express day in ten million.
@@ -181,7 +188,7 @@ a ride covers, and which cells are floor or are at a door. Those are only tested
   of each train and others at random, and check the seatings with a separate, plain model.
 - Only tested: that puzzles never change. [published.tests](site/src/rules/published.tests) pins every
   shape, and each train's first forty days and four distant ones. Two page tests pin an old link and
-  an old saved solution.
+  an old saved solution. Dawn's repeats are counted by a test, and the other trains' only in a review.
 
 **Wishes** ([wish.stet](site/src/rules/wish.stet), [wishing.stet](site/src/rules/wishing.stet))
 

@@ -85,6 +85,28 @@ test "so do later days" {
   expect fingerprint(service, list_wishes) == published
 }
 
+test "Dawn repeats itself as often as the README says" {
+  set_time_limit(120s)
+  (nineteenth, repeat) = (Train { service: :dawn, day: 19 }, Train { service: :dawn, day: 24 })
+  expect describe(nineteenth) == "5x3, doors [2], ferns []: Ken 0-1, Gail 0-2, Rex 1-2, Boris 1-2"
+  expect describe(repeat) == describe(nineteenth)
+  expect (list_wishes(nineteenth), list_wishes(repeat)) == ("Gail chat Rex", "Rex peace Gail")
+
+  // Dawn's car never changes, and the order in which its commuters are listed doesn't matter.
+  days = List.filled_by(1000, i => Train { service: :dawn, day: i + 1 })
+  puzzles = days.map(train => {
+    Timetable(train)
+      .blank().passengers
+      .map(it => "{it.species.commuter} {it.ride.boards}-{it.ride.leaves}")
+      .sorted()
+      .join(", ")
+  })
+
+  with_wishes = List.filled_by(365, i => "{puzzles[i]} {list_wishes(days[i])}")
+  expect 365 - Set.of(puzzles[..365]).size == 46 and 365 - Set.of(with_wishes).size == 6
+  expect 1000 - Set.of(puzzles).size == 284
+}
+
 // A saved seat says where the pivot is, so moving a pivot would move whoever had been seated.
 test "each commuter has the shape and the pivot that it always has" {
   expect Species.all.map(it => "{it.commuter} {list_cells(it.shape())}") == [

@@ -17,7 +17,7 @@ pub fn Service.stretches(self) -> Int { @stops - 1 }
 
 pub type Day = Int where it >= 1
 
-// A service has different commuters each day, and the same ones for everybody on a given day.
+// A service's commuters are drawn afresh each day, and are the same for everybody on a given day.
 pub data Train { service: Service, day: Day }
 pub Train is Json
 
