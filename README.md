@@ -234,6 +234,11 @@ a ride covers, and which cells are floor or are at a door. Those are only tested
   the question.
 - Proved: once a link's seats are taken, a hint counts exactly when one did with them or with the
   player's own.
+- Proved: a link that makes a hint count turns on the warning, unless it replaces seats after a question
+  that told of the hint. Nothing else turns it on. It's off whenever no hint counts, and otherwise stays on
+  until it's dismissed.
+- Only tested, of rule 13: that the warning is drawn and in sight, that it goes with a change of puzzle, and
+  that a question is taken to have told of a hint only when it did.
 - Only tested, of rule 10: putting the code in the link and getting it out again, and that the checksum
   catches a changed character or another puzzle's code. So is that later versions read a link the same
   way, for which published.tests pins four codes.
@@ -278,7 +283,8 @@ a ride covers, and which cells are floor or are at a door. Those are only tested
   that passengers walk only through open doors and along the aisle. The tests play random days and
   seatings of every train.
 
-All that the page draws and says, the mouse, touch and keys, and the layout on a phone are only tested.
+All that the page draws and says is only tested, including whose marks show in the car. So are the mouse,
+touch and keys, Next train's wait, and the layout, which is tried on both sides of each size where it changes.
 
 ## The code
 
