@@ -1,4 +1,4 @@
-// The Share button, the link itself if the browser wouldn't copy it, and the warning of a link's hint.
+// The Share button, the link if the browser wouldn't copy it, and the warning of a link's hint.
 import browser
 import icons { Icon }
 import widgets/dialog
