@@ -1,7 +1,7 @@
 import json
 import random
 import test_tabs { BrowserTab, css, open_blank_tab, open_tab, wait }
-import ./player { press_keys }
+import ./helpers/player { press_keys, rides, seated }
 import ./rules/service { Day, Service, Train }
 
 with test_tabs
@@ -11,8 +11,6 @@ test "the first train's commuters wait on the platform with their tickets" {
   expect tab.texts(css(".ticket")) == ["Terry A→B", "Val A→B", "Percy A→C", "Hank B→C"]
   expect tab.count(css(".tile")) == 15 and tab.count(css(".door")) == 1
 }
-
-fn seated(tab: BrowserTab) -> List<Text> { tab.texts(css(".ride.seated")) }
 
 test "the address names the train, and gives a friend the same puzzle" {
   tab = open_tab("/")
@@ -290,14 +288,6 @@ table Move   | keys: Str {
   finish     | "h h h h h h h h d"
   change_day | ""
   reload     | ""
-}
-
-// Each of these says who rides from where to where, and then where it sits.
-fn rides(tab: BrowserTab) -> List<Text> {
-  List.filled_by(tab.count(css(".ride")), i => {
-    tab.attribute(css(".rides li:nth-child({i + 1}) .ride"), "aria-label")
-      else panic("it has a label")
-  })
 }
 
 fn without_seats(labels: [Text]) -> List<Text> { labels.map(label => "{label.cut('.').0}") }

@@ -1,7 +1,7 @@
 import json
 import test_tabs { BoundingBox, BrowserTab, css, open_blank_tab, open_tab, wait }
-import ./player { holds, notice, open_seated, presence, press_keys }
-import ./rules/samples { code_of_a_solution, hinted_code_of_the_pair, seat_at }
+import ./helpers/player { holds, notice, open_seated, presence, press_keys }
+import ./rules/samples { hinted_link_to_the_pair, link_to_a_solution, seat_at }
 import ./rules/search
 import ./rules/service { Service, Train }
 import ./rules/timetable { Timetable }
@@ -248,8 +248,8 @@ test "a link's longest question fits on a phone, with both of its buttons" {
   tab = open_blank_tab()
   tab.add_touch_screen()
   tab.resize(width, height)
-  tab.visit("/?train=dawn&day=1&s={code_of_a_solution}")
-  tab.visit("/?train=dawn&day=1&s={hinted_code_of_the_pair}")
+  tab.visit(link_to_a_solution)
+  tab.visit(hinted_link_to_the_pair)
   wait(1s)
   expect tab.has_text(css("dialog"), "only in this tab")
   expect tab.has_text(css("dialog"), "A hint counts") and tab.count(css("dialog button")) == 2
@@ -264,7 +264,7 @@ test "the warning of a link's hint is in sight, and covers neither the floor nor
   tab = open_blank_tab()
   tab.add_touch_screen()
   tab.resize(width, height)
-  tab.visit("/?train=dawn&day=1&s={hinted_code_of_the_pair}")
+  tab.visit(hinted_link_to_the_pair)
   wait(1m)
   window = BoundingBox { x: 0.0, y: 0.0, width: F64(width), height: F64(height) }
   (warning, floor) = (tab.bounding_box(css(".hint-warning")), tab.bounding_box(css(".floor")))

@@ -1,10 +1,8 @@
 import random
-import ./samples { seat_at }
+import ./samples { first, seat_at }
 import ./seats
 import ./service { Service, Train }
 import ./timetable { Timetable }
-
-const first = Train { service: :dawn, day: 1 }
 
 fn finish_by_hints(train: Train, mess: Int) {
   timetable = Timetable(train)

@@ -1,8 +1,6 @@
-import ./samples { code_of_the_pair, seat_at, the_pair }
+import ./samples { code_of_the_pair, first, seat_at, the_pair }
 import ./service { Day, Service }
 import ./timetable { Timetable }
-
-const first = Train { service: :dawn, day: 1 }
 
 type Column = Int where 0 <= it < 8
 type Row = Int where 0 <= it < 4

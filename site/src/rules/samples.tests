@@ -1,6 +1,7 @@
-// Short ways to write seats and passengers in tests.
+// Short ways to write seats and passengers in tests, and samples from the first train.
 import ./grid { Cell, Facing }
 import ./passenger { Passenger, Ride, Seat }
+import ./service { Train }
 import ./species { Species }
 
 pub fn seat_at(x: Int, y: Int, facing: Facing = :east) -> Seat {
@@ -10,6 +11,13 @@ pub fn seat_at(x: Int, y: Int, facing: Facing = :east) -> Seat {
 pub fn commuter(species: Species, boards: Int, leaves: Int) -> Passenger {
   Passenger { species, ride: Ride { boards, leaves } }
 }
+
+// The first train is 5 cells by 3, with a door under column 2, and has these commuters:
+//   Terry A→B   Val A→B   Percy A→C   Hank B→C
+//   #.          #.        ##.         #.#
+//   O#          O#        .O#         #O#
+//   #.
+pub const first = Train { service: :dawn, day: 1 }
 
 // A solution to the first train that misses its one wish, which is Val's for a corner.
 pub const misses_the_corner: List<Seat?> = [
@@ -24,5 +32,9 @@ pub const the_pair: List<Seat?> = [seat_at(4, 1, facing: :west), seat_at(0, 2), 
 pub const code_of_the_pair = "n52w13e------15039399"
 pub const hinted_code_of_the_pair = "h52w13e------b5e64c44"
 
-// This is of a solution to the first train that was found by hand, and grants its wish.
-pub const code_of_a_solution = "n52w13e21w42sb45d5c00"
+pub const plain_link = "/?train=dawn&day=1"
+pub const link_to_the_pair = "{plain_link}&s={code_of_the_pair}"
+pub const hinted_link_to_the_pair = "{plain_link}&s={hinted_code_of_the_pair}"
+
+// This solution was found by hand, and grants Val's wish.
+pub const link_to_a_solution = "{plain_link}&s=n52w13e21w42sb45d5c00"

@@ -1,8 +1,6 @@
 import ../rules/grid { Facing }
-import ../rules/samples { code_of_the_pair, hinted_code_of_the_pair, seat_at }
+import ../rules/samples { code_of_the_pair, first, hinted_code_of_the_pair, seat_at }
 import ../rules/search
-
-const first = Train { service: :dawn, day: 1 }
 
 // The first train has four commuters. Some of these seats are off its floor, which is 5 by 3.
 type Who = Size where it < 4

@@ -1,5 +1,7 @@
 import test_tabs { BrowserTab, css, open_tab }
-import ../player { drag_from_slot, drawn_at, point_at_cell, point_at_slot, presence, press_keys }
+import ../helpers/player {
+  drag_from_slot, drawn_at, point_at_cell, point_at_slot, presence, press_keys,
+}
 
 with test_tabs
 

@@ -1,17 +1,11 @@
 import test_tabs { BrowserTab, css, open_blank_tab, open_tab, wait }
-import ../player { finish_by_hand, press_keys, whereabouts }
+import ../helpers/player { finish_by_hand, press_keys, whereabouts }
 import ../rules/samples {
-  code_of_a_solution, code_of_the_pair, hinted_code_of_the_pair, seat_at, the_pair,
+  code_of_the_pair, first, hinted_link_to_the_pair, link_to_a_solution, link_to_the_pair,
+  plain_link, seat_at, the_pair,
 }
-import ../rules/service { Train }
 
 with test_tabs
-
-const first = Train { service: :dawn, day: 1 }
-const plain = "/?train=dawn&day=1"
-const link_to_the_pair = "{plain}&s={code_of_the_pair}"
-const hinted_link = "{plain}&s={hinted_code_of_the_pair}"
-const link_to_a_solution = "{plain}&s={code_of_a_solution}"
 
 const waits = "On the platform."
 const terry = "Seated at column 5, row 2, facing west."
@@ -24,7 +18,7 @@ const apology = "The link's seats can't be read. It may have been cut short."
 fn is_asking(tab: BrowserTab) -> Bool { tab.count(css("dialog")) > 0 }
 
 fn open_with_my_seats(browser: Str = "tab") -> BrowserTab {
-  tab = open_tab(plain, browser: browser)
+  tab = open_tab(plain_link, browser: browser)
   finish_by_hand(tab, first, [none, seat_at(0, 1), none, none])
   expect whereabouts(tab) == mine
   tab
@@ -35,7 +29,7 @@ test "an empty car takes a link's seats with no question, and the address is the
   expect whereabouts(tab) == pair_seated and tab.is_visible("2 of 4 seated") and not is_asking(tab)
   expect tab.texts(css(".wishes li"))
     == ["Val wishes for a corner: to cover a corner square (granted)."]
-  expect tab.address() == plain and not tab.is_visible(apology)
+  expect tab.address() == plain_link and not tab.is_visible(apology)
   tab.click("Day 1")
   expect tab.is_visible("Dawn Shuttle, day 1: begun")
 }
@@ -51,7 +45,7 @@ test "the player plays on from them, and neither a reload nor Back brings them a
   }
 
   expect whereabouts(tab) == [waits, val, waits, waits] and not is_asking(tab)
-  expect tab.address() == plain
+  expect tab.address() == plain_link
 }
 
 test "taking them is one step to undo and redo" {
@@ -70,16 +64,18 @@ test "a player's own seats are replaced only if they agree, and another puzzle's
   expect early.count(it => it != waits) == 1
 
   tab.visit(link_to_the_pair)
-  expect is_asking(tab) and tab.is_focused("Keep mine") and whereabouts(open_tab(plain)) == mine
+  expect is_asking(tab)
+    and tab.is_focused("Keep mine")
+    and whereabouts(open_tab(plain_link)) == mine
   if each(false, true) { tab.click("Keep mine") } else { tab.press("escape") }
-  expect whereabouts(tab) == mine and not is_asking(tab) and tab.address() == plain
+  expect whereabouts(tab) == mine and not is_asking(tab) and tab.address() == plain_link
   tab.reload()
   expect whereabouts(tab) == mine and not is_asking(tab) and whereabouts(other) == early
 
   tab.visit(link_to_the_pair)
   tab.click("Use the link's seats")
-  expect whereabouts(tab) == pair_seated and tab.address() == plain
-  expect whereabouts(open_tab(plain)) == pair_seated and whereabouts(other) == early
+  expect whereabouts(tab) == pair_seated and tab.address() == plain_link
+  expect whereabouts(open_tab(plain_link)) == pair_seated and whereabouts(other) == early
   tab.click("Undo")
   expect whereabouts(tab) == mine and tab.is_disabled("Undo")
   other.reload()
@@ -101,7 +97,7 @@ test "Back from the question keeps the player's seats" {
   tab.visit(link_to_the_pair)
   tab.back()
   expect tab.address() == "/?train=dawn&day=2" and not is_asking(tab)
-  expect whereabouts(tab).all(it => it == waits) and whereabouts(open_tab(plain)) == mine
+  expect whereabouts(tab).all(it => it == waits) and whereabouts(open_tab(plain_link)) == mine
 }
 
 test "Undo brings back what another tab did while the question was open" {
@@ -116,26 +112,26 @@ test "Undo brings back what another tab did while the question was open" {
 }
 
 test "a link to the seats that the player has changes nothing, even if it has a hint" {
-  tab = open_tab(plain)
+  tab = open_tab(plain_link)
   finish_by_hand(tab, first, the_pair)
   record = tab.stored(:local, "dinosaur-commute")
-  tab.visit(each(link_to_the_pair, hinted_link))
+  tab.visit(each(link_to_the_pair, hinted_link_to_the_pair))
   expect whereabouts(tab) == pair_seated and not is_asking(tab) and tab.is_disabled("Undo")
-  expect tab.stored(:local, "dinosaur-commute") == record and tab.address() == plain
+  expect tab.stored(:local, "dinosaur-commute") == record and tab.address() == plain_link
 }
 
 test "the question warns of a hint that the link would bring" {
   tab = open_with_my_seats()
-  address = each(link_to_the_pair, hinted_link)
+  address = each(link_to_the_pair, hinted_link_to_the_pair)
   tab.visit(address)
-  expect tab.has_text(css("dialog"), "A hint counts") == (address == hinted_link)
+  expect tab.has_text(css("dialog"), "A hint counts") == (address == hinted_link_to_the_pair)
 }
 
 const hint_warning = "A hint counts with the link's seats, so they can earn only one star. "
   + "Clearing the car ends that."
 
 test "an empty car that takes a link's hint says so, until the player is done with it" {
-  tab = open_tab(hinted_link)
+  tab = open_tab(hinted_link_to_the_pair)
   expect whereabouts(tab) == pair_seated and not is_asking(tab) and tab.is_visible(hint_warning)
   press_keys(tab, "n backspace n n n up escape ]")
   wait(1m)
@@ -152,9 +148,9 @@ test "a link's hint is told of, whatever the car had before the question and has
   set_time_limit(120s)
   cars = ["", "n n up escape", "h"]
   (before, after) = (each(cars[1..]), each(cars))
-  other = open_tab(plain)
+  other = open_tab(plain_link)
   press_keys(other, before)
-  tab = open_tab(hinted_link)
+  tab = open_tab(hinted_link_to_the_pair)
   was_warned = tab.has_text(css("dialog"), "A hint counts")
   other.click("Clear")
   press_keys(other, after)
@@ -201,7 +197,7 @@ test "whatever the player does next, Undo brings their seats back unless the que
       tab.press("escape")
     }
     :play_another_puzzle_elsewhere => open_tab("/?train=dawn&day=2").press("h")
-    :turn_to_another_tab => tab = open_tab(plain)
+    :turn_to_another_tab => tab = open_tab(plain_link)
     :reload => tab.reload()
     :look_at_the_next_day => {
       tab.click("Next day")
@@ -211,7 +207,7 @@ test "whatever the player does next, Undo brings their seats back unless the que
       tab.click(css(".departures a", showing: "Early Bird"))
       tab.back()
     }
-    :play_this_puzzle_elsewhere => open_tab(plain).press("h")
+    :play_this_puzzle_elsewhere => open_tab(plain_link).press("h")
   }
 
   if tab.is_visible("Back to the plan") { tab.click("Back to the plan") }
@@ -223,10 +219,10 @@ test "whatever the player does next, Undo brings their seats back unless the que
 test "a link that's cut short says so, and opens the puzzle with the player's own seats" {
   set_time_limit(120s)
   tab = open_with_my_seats()
-  for size in plain.size + "&s".size..link_to_the_pair.size {
+  for size in plain_link.size + "&s".size..link_to_the_pair.size {
     tab.visit(link_to_the_pair[..size])
     expect tab.is_visible(apology) and whereabouts(tab) == mine and not is_asking(tab)
-    expect tab.address() == plain
+    expect tab.address() == plain_link
   }
 
   tab.reload()
@@ -235,10 +231,10 @@ test "a link that's cut short says so, and opens the puzzle with the player's ow
 
 test "so does one whose seats are nonsense, or are another puzzle's" {
   (query, shown) = each(
-    ("train=dawn&day=1&s=%F0%9F%A6%95%ff%", plain),
+    ("train=dawn&day=1&s=%F0%9F%A6%95%ff%", plain_link),
     ("train=dawn&day=2&s={code_of_the_pair}", "/?train=dawn&day=2"),
     ("train=early&day=1&s={code_of_the_pair}", "/?train=early&day=1"),
-    ("train=ghost&s=boo", plain),
+    ("train=ghost&s=boo", plain_link),
   )
   tab = open_tab("/?{query}")
   expect tab.is_visible(apology) and tab.count(css(".ride.seated")) == 0 and tab.address() == shown
@@ -248,5 +244,5 @@ test "a link can be opened when nothing can be saved" {
   tab = open_blank_tab()
   tab.set_storage_full(true)
   tab.visit(link_to_the_pair)
-  expect whereabouts(tab) == pair_seated and tab.address() == plain
+  expect whereabouts(tab) == pair_seated and tab.address() == plain_link
 }

@@ -1,8 +1,10 @@
 import random
 import test_tabs { BrowserTab, css, open_tab }
-import ../player { drag_from_slot, drawn_at, notice, open_with, presence, press_keys }
-import ../rules/samples { seat_at }
-import ../rules/service { Service, Train }
+import ../helpers/player {
+  drag_from_slot, drawn_at, notice, open_with, presence, press_keys, seated, whereabouts_of,
+}
+import ../rules/samples { first, seat_at }
+import ../rules/service { Train }
 
 with test_tabs
 
@@ -54,7 +56,7 @@ test "someone who's boxed in on another stretch is reported, and Show me goes th
 }
 
 test "the conductor says who is in the doorway" {
-  tab = open_with(Train { service: :dawn, day: 1 }, :velociraptor, seat_at(2, 2))
+  tab = open_with(first, :velociraptor, seat_at(2, 2))
   expect notice(tab)
     == "Val can't get on at Amber Gate, with no free floor to a door. Val is in the doorway."
 }
@@ -75,8 +77,6 @@ test "the buttons turn and send back whoever is chosen" {
   tab.click("Send back")
   expect presence(tab, "pteranodon") == "waiting"
 }
-
-fn seated(tab: BrowserTab) -> List<Text> { tab.texts(css(".ride.seated")) }
 
 test "Clear can be undone and redone, and a move into a wall isn't a step" {
   tab = open_tab("/")
@@ -119,15 +119,13 @@ test "a hint moves someone who's in a hopeless seat" {
   expect notice(tab) == "These seats can't work. The conductor asks Hank to move."
 }
 
-fn whereabouts(tab: BrowserTab, name: Str) -> Text { tab.name_of(css(".ride", showing: name)) }
-
 test "hints finish a large train around a good first seat" {
   train = each(Train { service: :express, day: 2 }, Train { service: :rush, day: 5 })
   tab = open_with(train, :triceratops, seat_at(0, 0))
   for count in 2..=train.service.commuters {
     tab.click("Hint")
     expect seated(tab).size == count
-    expect whereabouts(tab, "Trish").ends_with("column 1, row 1, facing east.")
+    expect whereabouts_of(tab, "Trish").ends_with("column 1, row 1, facing east.")
   }
 
   expect tab.is_enabled("Depart")
@@ -137,16 +135,16 @@ test "a hint says when a seat on a large train can't work" {
   tab = open_with(Train { service: :express, day: 1 }, :triceratops, seat_at(6, 0))
   tab.click("Hint")
   expect notice(tab) == "These seats can't work. The conductor asks Trish to move."
-  expect not whereabouts(tab, "Trish").ends_with("column 7, row 1, facing east.")
+  expect not whereabouts_of(tab, "Trish").ends_with("column 7, row 1, facing east.")
 }
 
 test "a hint tells a bad seat from the good one beside it" {
-  tab = open_with(Train { service: :dawn, day: 1 }, :pteranodon, seat_at(1, 1))
+  tab = open_with(first, :pteranodon, seat_at(1, 1))
   tab.click("Hint")
   expect notice(tab) == "These seats can't work. The conductor asks Terry to move."
   press_keys(tab, "ctrl+z n left h")
   expect notice(tab).ends_with("to a seat.") and seated(tab).size == 2
-  expect whereabouts(tab, "Terry").ends_with("column 1, row 2, facing east.")
+  expect whereabouts_of(tab, "Terry").ends_with("column 1, row 2, facing east.")
 }
 
 test "a hint that can't tell in time says that it isn't sure" {
@@ -170,7 +168,7 @@ test "a hint that can't tell about the wishes says so, and still moves nobody" {
   tab.click("Hint")
   expect notice(tab).ends_with("to a seat. The conductor isn't sure about the wishes.")
   expect seated(tab).size == 2
-  expect whereabouts(tab, "Stella").ends_with("column 3, row 2, facing east.")
+  expect whereabouts_of(tab, "Stella").ends_with("column 3, row 2, facing east.")
 }
 
 test "a hint that solves the train by moving someone still says why" {

@@ -1,6 +1,6 @@
 import test_tabs { BrowserTab, becomes_true, css, open_blank_tab, open_tab, wait }
-import ../player { notice, press_keys }
-import ../rules/samples { code_of_a_solution }
+import ../helpers/player { notice, press_keys }
+import ../rules/samples { link_to_a_solution }
 
 with test_tabs
 
@@ -116,8 +116,6 @@ test "a second departure plays from the start, even if the first was left paused
   expect doings(tab) == "boarding boarding waiting waiting"
 }
 
-const solved = "/?train=dawn&day=1&s={code_of_a_solution}"
-
 // Presses whatever is at this point of a page that hasn't been scrolled.
 fn press_at(tab: BrowserTab, x: F64, y: F64, is_touch: Bool) {
   if is_touch {
@@ -136,7 +134,7 @@ test "a slow second press on Depart doesn't skip the journey, and then Next trai
   if is_touch { tab.add_touch_screen() }
   tab.set_frame_rate(5)
   tab.resize(width, 800)
-  tab.visit(solved)
+  tab.visit(link_to_a_solution)
   depart = tab.bounding_box("Depart")
   for pause in [500ms, 1s, 1.5s] {
     press_at(tab, depart.x + depart.width / 2.0, depart.y + depart.height / 2.0, is_touch)

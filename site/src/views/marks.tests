@@ -2,7 +2,7 @@
 import random
 import test_tabs { BrowserTab, css, open_tab }
 import ../art/point { Point }
-import ../player { open_seated, presence, press_keys }
+import ../helpers/player { open_seated, presence, press_keys, ride }
 import ../rules/service { Train }
 import ../rules/species { Species }
 import ../rules/timetable { Timetable }
@@ -113,7 +113,7 @@ test "whoever is chosen, moved or dragged, each mark in the car is on its own wi
   tab = open_seated(train, timetable.solution.seats())
   var rng = random.new(train.day)
   for who in 0..service.commuters {
-    tab.click(css(".rides li:nth-child({who + 1}) .ride"))
+    tab.click(ride(who))
     expect_marks_on_their_wishers(tab, timetable)
     for _ in 0..3 {
       tab.press(["left", "right", "up", "down", "r", "]"][rng.below(6)])

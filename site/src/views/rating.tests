@@ -1,14 +1,13 @@
 import json
 import test_tabs { BrowserTab, css, open_blank_tab, open_tab }
-import ../player { finish_by_hand, notice, press_keys }
+import ../helpers/player { finish_by_hand, notice, press_keys }
 import ../rules/passenger { Seat }
-import ../rules/samples { misses_the_corner }
+import ../rules/samples { first, misses_the_corner }
 import ../rules/service { Train }
 import ../rules/timetable { Timetable }
 
 with test_tabs
 
-const first = Train { service: :dawn, day: 1 }
 const record = "dinosaur-commute"
 
 // These grant every wish, and are where hints seat everyone from an empty car.

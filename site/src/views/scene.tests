@@ -1,5 +1,5 @@
 import test_tabs { css, open_tab }
-import ../player { drawn_at, presence, press_keys, tap_cell, tap_slot }
+import ../helpers/player { drawn_at, presence, press_keys, tap_cell, tap_slot }
 
 with test_tabs
 

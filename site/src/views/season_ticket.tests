@@ -1,6 +1,6 @@
 import json
 import test_tabs { BrowserTab, css, open_blank_tab, open_tab }
-import ../player { press_keys }
+import ../helpers/player { press_keys }
 import ../rules/timetable { Timetable }
 
 with test_tabs

@@ -1,17 +1,15 @@
 import test_tabs { BoundingBox, BrowserTab, css, open_blank_tab, open_tab, wait }
-import ../player {
+import ../helpers/player {
   finish_by_hand, holds, notice, on_this_site, point_at_cell, point_at_slot, presence, press_keys,
   whereabouts,
 }
-import ../rules/samples { code_of_the_pair, seat_at, the_pair }
+import ../rules/samples { first, link_to_the_pair, seat_at, the_pair }
 import ../rules/service { Service, Train }
 import ../rules/timetable { Timetable }
 import ../state/sharing { Copier }
 
 with test_tabs
 
-const first = Train { service: :dawn, day: 1 }
-const link_to_the_pair = "/?train=dawn&day=1&s={code_of_the_pair}"
 const confirmation = "Copied a link to these seats."
 
 fn share(tab: BrowserTab) -> Text {

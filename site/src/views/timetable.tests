@@ -1,5 +1,5 @@
 import test_tabs { BrowserTab, css, open_tab }
-import ../player { presence, press_keys }
+import ../helpers/player { presence, press_keys }
 import ../rules/service { Service }
 
 with test_tabs

@@ -1,12 +1,10 @@
 import test_tabs { BrowserTab, css, open_tab }
-import ../player { holds, notice, open_seated, press_keys, tap_slot }
-import ../rules/samples { misses_the_corner }
+import ../helpers/player { holds, notice, open_seated, press_keys, tap_slot }
+import ../rules/samples { first, misses_the_corner }
 import ../rules/service { Service, Train }
 import ../rules/timetable { Timetable }
 
 with test_tabs
-
-const first = Train { service: :dawn, day: 1 }
 
 fn marks(tab: BrowserTab, species: Str, kind: Kind, state: State) -> Int {
   tab.count(css("#scene .coat-{species} [data-kind={kind.name}][data-state={state.name}]"))

@@ -1,16 +1,10 @@
 // What the page tests do with their hands and eyes.
-//
-// The first train is 5 cells by 3, with a door under column 2, and has these commuters:
-//   Terry A→B   Val A→B   Percy A→C   Hank B→C
-//   #.          #.        ##.         #.#
-//   O#          O#        .O#         #O#
-//   #.
 import json
 import test_tabs { BoundingBox, BrowserTab, css, open_blank_tab, wait }
-import ./rules/passenger { Seat }
-import ./rules/service { Train }
-import ./rules/species { Species }
-import ./rules/timetable { Timetable }
+import ../rules/passenger { Seat }
+import ../rules/service { Train }
+import ../rules/species { Species }
+import ../rules/timetable { Timetable }
 
 pub fn point_at_cell(tab: BrowserTab, x: Int, y: Int) {
   tab.point_at(css("#scene"), F64(x * 100), F64(y * 100))
@@ -63,13 +57,23 @@ pub fn holds(outer: BoundingBox, box: BoundingBox) -> Bool {
     and box.y + box.height <= outer.y + outer.height + 0.5
 }
 
-// Where each passenger is, in the words that a screen reader is given.
-pub fn whereabouts(tab: BrowserTab) -> List<Text> {
-  List.filled_by(tab.count(css(".ride")), i => {
-    label = tab.name_of(css(".rides li:nth-child({i + 1}) .ride"))
-    "{label.cut_text(". ").1 else panic("it has two sentences")}"
-  })
+pub fn ride(who: Int) -> Text { css(".rides li:nth-child({who + 1}) .ride") }
+
+// What a screen reader is told of each passenger: where it rides, and then where it is.
+pub fn rides(tab: BrowserTab) -> List<Text> {
+  List.filled_by(tab.count(css(".ride")), who => tab.name_of(ride(who)))
 }
+
+pub fn whereabouts(tab: BrowserTab) -> List<Text> { rides(tab).map(it => second_sentence(it)) }
+
+pub fn whereabouts_of(tab: BrowserTab, name: Str) -> Text {
+  second_sentence(tab.name_of(css(".ride", showing: name)))
+}
+
+fn second_sentence(label: Str) -> Text { label.cut_text(". ").1 else panic("it has two sentences") }
+
+// The names of those who have a seat.
+pub fn seated(tab: BrowserTab) -> List<Text> { tab.texts(css(".ride.seated")) }
 
 // The address of a link that the page has given out.
 pub fn on_this_site(link: Str?) -> Text {
@@ -88,7 +92,7 @@ pub fn drag_from_slot(tab: BrowserTab, who: Int, x: F64, y: F64) {
 // Seats a waiting passenger with the keys: it comes in by the door, goes to the top left, and on
 // from there.
 pub fn seat_by_hand(tab: BrowserTab, who: Int, species: Species, seat: Seat) {
-  tab.click(css(".rides li:nth-child({who + 1}) .ride"))
+  tab.click(ride(who))
   cells = seat.cells(species)
   (left, top) = (cells.map(it => it.x).min() else 0, cells.map(it => it.y).min() else 0)
   press_keys(tab, "r ".repeat(Int(seat.facing)) + "up ".repeat(4) + "left ".repeat(5))
