@@ -1,7 +1,9 @@
-import json
 import random
 import test_tabs { BrowserTab, css, open_blank_tab, open_tab, wait }
-import ./helpers/player { press_keys, rides, seated }
+import ./helpers/player { open_seated, press_keys, rides, seated }
+import ./helpers/record { alter_record, old_draft, open_saved, record_in, record_of, set_record }
+import ./rules/grid { Facing }
+import ./rules/samples { first, seat_at }
 import ./rules/service { Day, Service, Train }
 
 with test_tabs
@@ -75,28 +77,17 @@ test "an old link gives the same puzzle, even if its day is too large for a Java
 
 test "a solution that the first version of the page saved is still a solution" {
   seats = [
-    (2, 1, "north"), (0, 3, "east"), (5, 1, "east"), (7, 2, "north"), (2, 2, "east"),
-    (2, 0, "west"), (5, 1, "north"), (4, 2, "south"), (3, 3, "north"), (7, 2, "north"),
-    (0, 2, "east"), (1, 1, "north"),
-  ].map(((x, y, facing)) => `{"pivot":{"x":` + "{x},\"y\":{y}},\"facing\":\"{facing}\"}")
-  tab = open_blank_tab()
-  store_draft(tab, "express", seats)
-  tab.visit("/?train=express&day=1")
+    (2, 1, Facing.north), (0, 3, :east), (5, 1, :east), (7, 2, :north), (2, 2, :east),
+    (2, 0, :west), (5, 1, :north), (4, 2, :south), (3, 3, :north), (7, 2, :north),
+    (0, 2, :east), (1, 1, :north),
+  ].map(((x, y, facing)) => some(seat_at(x, y, facing: facing)))
+  tab = open_seated(Train { service: :express, day: 1 }, seats)
   expect seated(tab).size == 12 and tab.is_enabled("Depart")
 }
 
-fn store_draft(tab: BrowserTab, service: Str, seats: [Text]) {
-  train = `{"service":"` + service + `","day":1}`
-  draft = `{"train":` + train + `,"seats":[` + seats.join(",") + "]}"
-  tab.store(:local, "dinosaur-commute", `{"drafts":[` + draft + "]}")
-}
-
 test "saved seats that break the rules aren't restored" {
-  tab = open_blank_tab()
-  middle = `{"pivot":{"x":1,"y":1},"facing":"east"}`
-  far_away = `{"pivot":{"x":9223372036854775807,"y":1},"facing":"east"}`
-  store_draft(tab, "dawn", [middle, middle, far_away, middle])
-  tab.visit("/")
+  (middle, far_away) = (seat_at(1, 1), seat_at(Int.max_value(), 1))
+  tab = open_saved(record_of(drafts: [old_draft(first, [middle, middle, far_away, middle])]))
   expect seated(tab) == ["Terry", "Hank"]
 }
 
@@ -108,13 +99,7 @@ test "a train that this version doesn't know costs no other its work, and is men
   wait(2s)
   tab.click("Next train")
   press_keys(tab, "h h")
-  record = tab.stored(:local, "dinosaur-commute") else panic("there's work")
-  tab.store(
-    :local,
-    "dinosaur-commute",
-    record.replace("early", "night"),
-    is_heard: each(false, true),
-  )
+  alter_record(tab, "early", "night", is_heard: each(false, true))
   tab.visit("/?train=dawn&day=1")
   expect seated(tab).size == 4 and tab.count(css(".departures a:first-child .finished")) == 1
   expect tab.is_visible(apology)
@@ -128,9 +113,7 @@ test "a train that this version doesn't know costs no other its work, and is men
 }
 
 test "a record that's all nonsense is mentioned, and saving starts afresh" {
-  tab = open_blank_tab()
-  tab.store(:local, "dinosaur-commute", each("oops", "", "null", "[1]", `{"drafts":7}`))
-  tab.visit("/")
+  tab = open_saved(each("oops", "", "null", "[1]", `{"drafts":7}`))
   expect tab.address() == "/?train=dawn&day=1" and seated(tab).is_empty()
   expect tab.is_visible(apology)
   tab.press("h")
@@ -163,12 +146,7 @@ test "nor does a move in a tab that was asleep, and didn't hear of that work" {
   elsewhere = open_tab("/", browser: "elsewhere")
   press_keys(elsewhere, "h h h")
   tab = open_tab("/")
-  tab.store(
-    :local,
-    "dinosaur-commute",
-    elsewhere.stored(:local, "dinosaur-commute"),
-    is_heard: false,
-  )
+  set_record(tab, record_in(elsewhere), is_heard: false)
   tab.press("h")
   tab.reload()
   expect seated(tab) == ["Terry", "Val", "Percy", "Hank"]
@@ -205,7 +183,7 @@ test "only another tab's work on this train lets go of a passenger and ends Undo
 test "the work on the screen stays when the browser's storage is emptied" {
   tab = open_tab("/")
   press_keys(tab, "h h")
-  tab.store(:local, "dinosaur-commute", none)
+  set_record(tab, none)
   tab.press("h")
   tab.reload()
   expect seated(tab).size == 3
@@ -241,10 +219,8 @@ test "on a phone, the largest train's floor, buttons and line all show at once" 
 
 // This player has finished every train on this day, so the departure board is full of ticks.
 fn regular(day: Day) -> BrowserTab {
-  trains = json.encode(Service.all.map(service => Train { service, day }))
-  tab = open_blank_tab()
-  tab.store(:local, "dinosaur-commute", "\{\"visited\":{trains},\"finished\":{trains}}")
-  tab.visit("/")
+  trains = Service.all.map(service => Train { service, day })
+  tab = open_saved(record_of(visited: trains, awards: trains))
   expect tab.count(css(".finished")) == 6
   tab
 }

@@ -1,6 +1,7 @@
 import json
 import test_tabs { BoundingBox, BrowserTab, css, open_blank_tab, open_tab, wait }
 import ./helpers/player { holds, notice, open_seated, presence, press_keys }
+import ./helpers/record { record_of, set_record }
 import ./rules/samples { hinted_link_to_the_pair, link_to_a_solution, seat_at }
 import ./rules/search
 import ./rules/service { Service, Train }
@@ -117,8 +118,7 @@ test "every screen that's wider than it's tall shows the scene and the controls 
   day = each(37, Int.max_value())
   tab = open_on("/?train=express&day={day}", each(false, true))
   trains = Service.all.map(service => Train { service, day })
-  record = json.fill(`{"visited":?,"finished":?}`, trains, trains + trains + trains)
-  tab.store(:local, "dinosaur-commute", record)
+  set_record(tab, record_of(visited: trains, awards: trains + trains + trains))
   expect tab.count(css(".masthead .won")) == 18
   if each(false, true) {
     expect_the_controls_on_every_wide_screen(tab, ".floor, .door, .ticket, .figure")

@@ -1,10 +1,10 @@
 // What the page tests do with their hands and eyes.
-import json
-import test_tabs { BoundingBox, BrowserTab, css, open_blank_tab, wait }
+import test_tabs { BoundingBox, BrowserTab, css, wait }
 import ../rules/passenger { Seat }
 import ../rules/service { Train }
 import ../rules/species { Species }
 import ../rules/timetable { Timetable }
+import ./record { old_draft, open_saved, record_of }
 
 pub fn point_at_cell(tab: BrowserTab, x: Int, y: Int) {
   tab.point_at(css("#scene"), F64(x * 100), F64(y * 100))
@@ -110,13 +110,8 @@ pub fn finish_by_hand(tab: BrowserTab, train: Train, seats: [Seat?]) {
 }
 
 pub fn open_seated(train: Train, seats: [Seat?]) -> BrowserTab {
-  tab = open_blank_tab()
-  tab.store(
-    :local,
-    "dinosaur-commute",
-    json.fill(`{"drafts":[{"train":?,"seats":?}]}`, train, seats.map(it => it)),
-  )
-  tab.visit("/?train={train.service.name}&day={train.day}")
+  record = record_of(drafts: [old_draft(train, seats)])
+  tab = open_saved(record, address: "/?train={train.service.name}&day={train.day}")
   expect tab.count(css(".ride.seated")) == seats.count(it => it is not none)
   tab
 }

@@ -1,14 +1,14 @@
 import random { Rng }
-import test_tabs { css, open_blank_tab, open_tab }
+import test_tabs { css, open_tab }
+import ../helpers/record { alter_record, entry_of, old_draft, open_saved, record_of_entries }
 import ../rules/timetable { Timetable }
 
 const trains: List<Train> =
   [Service.dawn, :early, :stopping].map(service => Train { service, day: 2 })
 
-const names: List<Text> = trains.map(train => json.encode(train))
+const names: List<Text> = trains.map(entry_of)
 
-const drafts: List<Text> =
-  trains.map(train => json.fill(`{"train":?,"seats":?}`, train, Timetable(train).solution.seats()))
+const drafts: List<Text> = trains.map(train => old_draft(train, Timetable(train).solution.seats()))
 
 // Some of these leave the record as JSON, and some don't.
 const junk: List<Text> = ["", "x", "é", `"`, "\{", "}", "[", "]", ",", "null", `"day":0,`]
@@ -16,12 +16,10 @@ const junk: List<Text> = ["", "x", "é", `"`, "\{", "}", "[", "]", ",", "null", 
 // The record of a player who has finished these trains, with one train's entries spoiled.
 fn record_with(spoiled: Int, spoil: fn(Str) -> Text) -> Text {
   lists = [names, drafts, names].map(entries => {
-    List
-      .filled_by(entries.size, i => if i == spoiled { spoil(entries[i]) } else { entries[i] })
-      .join(",")
+    List.filled_by(entries.size, i => if i == spoiled { spoil(entries[i]) } else { entries[i] })
   })
 
-  "\{\"visited\":[{lists[0]}],\"drafts\":[{lists[1]}],\"finished\":[{lists[2]}]}"
+  record_of_entries(lists[0], lists[1], lists[2])
 }
 
 fn splice(entry: Str, at: Int, length: Int, piece: Str) -> Text {
@@ -37,13 +35,8 @@ test "however one train's entries are spoiled, the others keep their days, seats
   set_time_limit(120s)
   var rng = random.new(each(0..8))
   spoiled = rng.below(trains.size)
-  tab = open_blank_tab()
-  tab.store(
-    :local,
-    "dinosaur-commute",
-    record_with(spoiled, entry => spoil_at_random(entry, edit rng)),
-  )
-  tab.visit("/?train=dawn&day=2")
+  record = record_with(spoiled, entry => spoil_at_random(entry, edit rng))
+  tab = open_saved(record, address: "/?train=dawn&day=2")
   tab.click(css(".departures a", showing: "Rush Hour"))
   tab.press("h")
   tab.reload()
@@ -85,8 +78,7 @@ test "another version's lists aren't taken for this one's" {
 test "of two tabs, only the one that saves over the damage mentions it" with test_tabs {
   (tab, other) = (open_tab("/"), open_tab("/"))
   tab.press("h")
-  record = tab.stored(:local, "dinosaur-commute") else panic("there's work")
-  tab.store(:local, "dinosaur-commute", record.replace(`"finished":[`, `"finished":[7`))
+  alter_record(tab, `"finished":[`, `"finished":[7`)
   tab.press("h")
   other.press("h")
   expect tab.count(css(".toast")) == 1 and other.count(css(".toast")) == 0

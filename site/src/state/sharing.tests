@@ -1,5 +1,6 @@
 import test_tabs { BrowserTab, css, open_blank_tab, open_tab, wait }
 import ../helpers/player { finish_by_hand, press_keys, whereabouts }
+import ../helpers/record { record_in }
 import ../rules/samples {
   code_of_the_pair, first, hinted_link_to_the_pair, link_to_a_solution, link_to_the_pair,
   plain_link, seat_at, the_pair,
@@ -114,10 +115,10 @@ test "Undo brings back what another tab did while the question was open" {
 test "a link to the seats that the player has changes nothing, even if it has a hint" {
   tab = open_tab(plain_link)
   finish_by_hand(tab, first, the_pair)
-  record = tab.stored(:local, "dinosaur-commute")
+  record = record_in(tab)
   tab.visit(each(link_to_the_pair, hinted_link_to_the_pair))
   expect whereabouts(tab) == pair_seated and not is_asking(tab) and tab.is_disabled("Undo")
-  expect tab.stored(:local, "dinosaur-commute") == record and tab.address() == plain_link
+  expect record_in(tab) == record and tab.address() == plain_link
 }
 
 test "the question warns of a hint that the link would bring" {

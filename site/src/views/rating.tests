@@ -1,14 +1,12 @@
-import json
-import test_tabs { BrowserTab, css, open_blank_tab, open_tab }
+import test_tabs { BrowserTab, css, open_tab }
 import ../helpers/player { finish_by_hand, notice, press_keys }
+import ../helpers/record { old_draft, open_saved, record_in, record_of, set_record }
 import ../rules/passenger { Seat }
 import ../rules/samples { first, misses_the_corner }
 import ../rules/service { Train }
 import ../rules/timetable { Timetable }
 
 with test_tabs
-
-const record = "dinosaur-commute"
 
 // These grant every wish, and are where hints seat everyone from an empty car.
 fn best_seats(train: Train) -> List<Seat?> { Timetable(train).solution.seats() }
@@ -82,7 +80,7 @@ test "it counts in a tab that slept through it, and goes straight to Depart" {
   (tab, elsewhere) = (open_tab("/"), open_tab("/", browser: "elsewhere"))
   finish_by_hand(tab, first, best_seats(first))
   press_keys(elsewhere, "h h h h")
-  tab.store(:local, record, elsewhere.stored(:local, record), is_heard: false)
+  set_record(tab, record_in(elsewhere), is_heard: false)
   expect shown(tab, ".forecast") == "3 stars"
   tab.click("Depart")
   expect shown(tab, ".day") == "1 star"
@@ -117,13 +115,7 @@ test "undoing a hint that leaves the car empty ends it, unless it's redone" {
 }
 
 test "an old tick is one star, and old seats count as hinted" {
-  tab = open_blank_tab()
-  tab.store(
-    :local,
-    record,
-    json.fill(`{"drafts":[{"train":?,"seats":?}],"finished":[?]}`, first, best_seats(first), first),
-  )
-  tab.visit("/")
+  tab = open_saved(record_of(drafts: [old_draft(first, best_seats(first))], awards: [first]))
   expect shown(tab, ".day") == "1 star" and tab.count(css(".toast")) == 0
   expect depart(tab) == "1 star" and shown(tab, ".day") == "1 star"
 }

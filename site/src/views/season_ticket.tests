@@ -1,6 +1,7 @@
-import json
-import test_tabs { BrowserTab, css, open_blank_tab, open_tab }
+import test_tabs { BrowserTab, css, open_tab }
 import ../helpers/player { press_keys }
+import ../helpers/record { old_draft, open_saved, record_of }
+import ../rules/samples { first, plain_link }
 import ../rules/timetable { Timetable }
 
 with test_tabs
@@ -50,24 +51,11 @@ test "a typed day opens on the same train, and anything else is refused in words
 }
 
 test "a record from before there were stars opens whole, with one star and one puzzle begun" {
-  (dawn, early) = (Train { service: :dawn, day: 1 }, Train { service: :early, day: 1 })
+  early = Train { service: :early, day: 1 }
   two_seats = Timetable(early).solution.seats()[..2] + [none, none, none, none]
-  tab = open_blank_tab()
-  tab.store(
-    :local,
-    "dinosaur-commute",
-    json.fill(
-      `{"visited":[?,?],"drafts":[{"train":?,"seats":?},{"train":?,"seats":?}],"finished":[?],"is_salvaged":false}`,
-      early,
-      dawn,
-      dawn,
-      Timetable(dawn).solution.seats(),
-      early,
-      two_seats,
-      dawn,
-    ),
-  )
-  tab.visit("/")
+  drafts = [old_draft(first, Timetable(first).solution.seats()), old_draft(early, two_seats)]
+  record = record_of(visited: [early, first], drafts: drafts, awards: [first], is_salvaged: false)
+  tab = open_saved(record)
   expect tab.count(css(".ride.seated")) == 4 and tab.count(css(".toast")) == 0
   tab.click(css(".day"))
   expect tab.is_visible("Dawn Shuttle, day 1: 1 star") and tab.count(css(".entries .won")) == 1
@@ -79,13 +67,7 @@ test "a record from before there were stars opens whole, with one star and one p
 
 test "the total takes in every page, and a cleared puzzle keeps its stars but isn't begun" {
   (near, far) = (Train { service: :rush, day: 2 }, Train { service: :dawn, day: 365 })
-  tab = open_blank_tab()
-  tab.store(
-    :local,
-    "dinosaur-commute",
-    json.fill(`{"finished":[?,?,?,?,?]}`, far, near, far, near, far),
-  )
-  tab.visit("/?train=dawn&day=1")
+  tab = open_saved(record_of(awards: [far, near, far, near, far]), address: plain_link)
   press_keys(tab, "h h h h d")
   tab.click("Back to the plan")
   tab.click("Clear")
