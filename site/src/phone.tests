@@ -1,8 +1,9 @@
 import json
-import test_tabs { BoundingBox, BrowserTab, css, open_blank_tab, open_tab, wait }
-import ./helpers/player { holds, notice, open_seated, presence, press_keys }
+import test_tabs { BoundingBox, BrowserTab, css, open_tab, wait }
+import ./helpers/player { notice, open_seated, presence, press_keys }
 import ./helpers/record { record_of, set_record }
-import ./rules/samples { hinted_link_to_the_pair, link_to_a_solution, seat_at }
+import ./helpers/screen { holds, open_on_screen, window_of }
+import ./rules/samples { hinted_link_to_the_pair, link_to_a_solution, plain_link, seat_at }
 import ./rules/search
 import ./rules/service { Service, Train }
 import ./rules/timetable { Timetable }
@@ -11,21 +12,17 @@ with test_tabs
 
 const on_its_side = [(844, 390), (667, 375)]
 
-// Each of the page's areas is in the window, has room for these parts of it, and covers no other.
-fn expect_all_to_show(tab: BrowserTab, size: (Int, Int), in_the_stage: [Str]) {
-  window = BoundingBox { x: 0.0, y: 0.0, width: F64(size.0), height: F64(size.1) }
-  areas = [
-    (".masthead", ".masthead :is(h1, a, button)"),
-    (".stage", in_the_stage.join(", ")),
-    (".desk", ".notice p, .desk :is(button, a)"),
-    (".timetable", ".timetable > header > *, .line-map, .stops li > *"),
-  ]
+// An area of the page, and the parts of it that need room there.
+const masthead_area = (".masthead", ".masthead :is(h1, a, button)")
+const desk_area = (".desk", ".notice p, .desk :is(button, a)")
+const timetable_area = (".timetable", ".timetable > header > *, .line-map, .stops li > *")
 
-  expect holds(window, tab.bounding_box(css(".page")))
+// Each of these areas is in the window, has room for its parts, and covers none of the others.
+fn expect_to_show(tab: BrowserTab, size: (Int, Int), areas: [(Str, Str)]) {
   var earlier = List<BoundingBox>()
   for (area, parts) in areas {
     box = tab.bounding_box(css(area))
-    expect holds(window, box) and not earlier.any(it => it.overlaps(box))
+    expect holds(window_of(size), box) and not earlier.any(it => it.overlaps(box))
     expect tab.bounding_boxes(css(parts)).all(it => holds(box, it))
     earlier.push(box)
   }
@@ -33,12 +30,17 @@ fn expect_all_to_show(tab: BrowserTab, size: (Int, Int), in_the_stage: [Str]) {
   expect tab.bounding_boxes(css(".tile")).all(it => it.width >= 28.0)
 }
 
+fn expect_all_to_show(tab: BrowserTab, size: (Int, Int), in_the_stage: Str) {
+  expect holds(window_of(size), tab.bounding_box(css(".page")))
+  expect_to_show(tab, size, [masthead_area, (".stage", in_the_stage), desk_area, timetable_area])
+}
+
 test "on a phone that's on its side, the Express shows whole, and Terry can be dragged aboard" {
   size = each(on_its_side)
   tab = open_tab("/?train=express&day=37")
   tab.resize(size.0, size.1)
   expect tab.count(css(".ticket")) == 12
-  expect_all_to_show(tab, size, [".floor", ".ticket"])
+  expect_all_to_show(tab, size, ".floor, .ticket")
   tab.hover(css(".slot.coat-pteranodon .patch"))
   tab.pointer_down()
   tab.point_at(css("#scene"), 50.0, 100.0)
@@ -52,33 +54,26 @@ test "so does every train, while planning, during the journey and at its end" {
   tab = open_tab("/?train={service.name}&day=365")
   tab.set_frame_rate(2)
   tab.resize(size.0, size.1)
-  expect_all_to_show(tab, size, [".floor", ".door", ".ticket", ".figure"])
+  expect_all_to_show(tab, size, ".floor, .door, .ticket, .figure")
   press_keys(tab, "h ".repeat(service.commuters) + "d")
   wait(1s)
-  expect_all_to_show(tab, size, [".floor", ".actor[data-doing=boarding]"])
+  expect_all_to_show(tab, size, ".floor, .actor[data-doing=boarding]")
   tab.click("Skip to the end")
   wait(2s)
   expect tab.is_visible("Everyone gets to work")
-  expect_all_to_show(tab, size, [".floor", ".ending"])
+  expect_all_to_show(tab, size, ".floor, .ending")
 }
 
 const wide_and_low = [(993, 411), (1096, 411), (1000, 450), (960, 490), (1280, 550), (1600, 375)]
 
-fn open_on(address: Str, is_touch: Bool) -> BrowserTab {
-  tab = open_blank_tab()
-  if is_touch { tab.add_touch_screen() }
-  tab.set_frame_rate(2)
-  tab.visit(address)
-  tab
-}
-
 test "a wide, low screen shows the scene and the controls, and scrolls to every ride and wish" {
   set_time_limit(120s)
-  tab = open_on(each("/?train=express&day=37", "/?train=dawn&day=1"), each(false, true))
+  tab = open_on_screen(each("/?train=express&day=37", plain_link), is_touch: each(false, true))
+  tab.set_frame_rate(2)
   for size in wide_and_low {
     tab.resize(size.0, size.1)
     tab.reload()
-    expect_all_to_show(tab, size, [".floor", ".door", ".ticket", ".figure"])
+    expect_all_to_show(tab, size, ".floor, .door, .ticket, .figure")
     list = tab.bounding_box(css(".timetable"))
     expect holds(list, tab.bounding_box(css(".rides li:first-child")))
     tab.scroll_by(css(".rides li:first-child"), 0.0, 2000.0)
@@ -90,7 +85,7 @@ test "a wide, low screen shows the scene and the controls, and scrolls to every 
   press_keys(tab, "h ".repeat(12) + "d")
   for size in wide_and_low {
     tab.resize(size.0, size.1)
-    expect_all_to_show(tab, size, [".floor"])
+    expect_all_to_show(tab, size, ".floor")
   }
 }
 
@@ -98,35 +93,28 @@ test "a wide, low screen shows the scene and the controls, and scrolls to every 
 const widths = [667, 832, 833, 993, 1152, 1153, 1199, 1200, 2560]
 const heights = [375, 480, 481, 576, 577, 666]
 
-fn expect_the_controls_on_every_wide_screen(tab: BrowserTab, in_the_stage: Str) {
-  for width in widths {
-    for height in heights {
-      tab.resize(width, height)
-      window = BoundingBox { x: 0.0, y: 0.0, width: F64(width), height: F64(height) }
-      (stage, desk) = (tab.bounding_box(css(".stage")), tab.bounding_box(css(".desk")))
-      expect holds(window, stage) and holds(window, desk) and not stage.overlaps(desk)
-      expect tab.bounding_boxes(css(in_the_stage)).all(it => holds(stage, it))
-      expect tab.bounding_boxes(css(".notice p, .desk :is(button, a)")).all(it => holds(desk, it))
-      expect tab.bounding_boxes(css(".tile")).all(it => it.width >= 28.0)
-    }
-  }
-}
-
 // The Express has the tallest scene, and a long day with every star makes the tallest masthead.
 test "every screen that's wider than it's tall shows the scene and the controls at once" {
   set_time_limit(120s)
   day = each(37, Int.max_value())
-  tab = open_on("/?train=express&day={day}", each(false, true))
+  tab = open_on_screen("/?train=express&day={day}", is_touch: each(false, true))
+  tab.set_frame_rate(2)
   trains = Service.all.map(service => Train { service, day })
   set_record(tab, record_of(visited: trains, awards: trains + trains + trains))
   expect tab.count(css(".masthead .won")) == 18
-  if each(false, true) {
-    expect_the_controls_on_every_wide_screen(tab, ".floor, .door, .ticket, .figure")
-  } else {
+  has_arrived = each(false, true)
+  if has_arrived {
     press_keys(tab, "h ".repeat(12) + "d")
     tab.click("Skip to the end")
     wait(2s)
-    expect_the_controls_on_every_wide_screen(tab, ".floor, .ending")
+  }
+
+  in_the_stage = if has_arrived { ".floor, .ending" } else { ".floor, .door, .ticket, .figure" }
+  for width in widths {
+    for height in heights {
+      tab.resize(width, height)
+      expect_to_show(tab, (width, height), [(".stage", in_the_stage), desk_area])
+    }
   }
 }
 
@@ -136,7 +124,7 @@ test "the line stays in sight when the rides are scrolled to the last" {
   tab.resize(size.0, size.1)
   tab.click(css(".rides li:last-child .ride"))
   expect holds(tab.bounding_box(css(".timetable")), tab.bounding_box(css(".rides li:last-child")))
-  expect_all_to_show(tab, size, [".floor"])
+  expect_all_to_show(tab, size, ".floor")
 }
 
 test "the conductor's longest words have room, and don't move the scene, on any screen" {
@@ -167,10 +155,10 @@ test "on its side, the wishes scroll into sight with the rides" {
   size = each(on_its_side)
   tab = open_tab("/?train=express&day=37")
   tab.resize(size.0, size.1)
-  expect_all_to_show(tab, size, ["#scene .wish-mark"])
+  expect_all_to_show(tab, size, "#scene .wish-mark")
   tab.click(css(".wishes li:last-child"))
   expect holds(tab.bounding_box(css(".timetable")), tab.bounding_box(css(".wishes li:last-child")))
-  expect_all_to_show(tab, size, [".floor"])
+  expect_all_to_show(tab, size, ".floor")
 }
 
 test "a long wish has room on the desk, on any screen" {
@@ -231,7 +219,7 @@ test "all fifty of the season ticket's entries show on a phone, with its pages a
   tab.type("Go to day", "soon")
   tab.click("Go")
   wait(1s)
-  window = BoundingBox { x: 0.0, y: 0.0, width: F64(width), height: F64(height) }
+  window = window_of((width, height))
   (table, entries) = (tab.bounding_box(css(".entries")), tab.bounding_boxes(css(".entries a")))
   expect holds(window, table) and entries.size == 50
   expect entries.all(it => holds(table, it) and it.width >= 28.0 and it.height >= 28.0)
@@ -244,31 +232,25 @@ test "all fifty of the season ticket's entries show on a phone, with its pages a
 }
 
 test "a link's longest question fits on a phone, with both of its buttons" {
-  (width, height) = each((667, 375), (390, 800))
-  tab = open_blank_tab()
-  tab.add_touch_screen()
-  tab.resize(width, height)
-  tab.visit(link_to_a_solution)
+  size = each((667, 375), (390, 800))
+  tab = open_on_screen(link_to_a_solution, size: size)
   tab.visit(hinted_link_to_the_pair)
   wait(1s)
   expect tab.has_text(css("dialog"), "only in this tab")
   expect tab.has_text(css("dialog"), "A hint counts") and tab.count(css("dialog button")) == 2
   question = tab.bounding_box(css("dialog"))
-  expect holds(BoundingBox { x: 0.0, y: 0.0, width: F64(width), height: F64(height) }, question)
+  expect holds(window_of(size), question)
   expect tab.bounding_boxes(css("dialog :is(h2, p, button)")).all(it => holds(question, it))
 }
 
 test "the warning of a link's hint is in sight, and covers neither the floor nor a button" {
   set_time_limit(120s)
-  (width, height) = each((667, 375), (390, 800), (320, 480), (700, 481), (1280, 800))
-  tab = open_blank_tab()
-  tab.add_touch_screen()
-  tab.resize(width, height)
-  tab.visit(hinted_link_to_the_pair)
+  size = each((667, 375), (390, 800), (320, 480), (700, 481), (1280, 800))
+  tab = open_on_screen(hinted_link_to_the_pair, size: size)
   wait(1m)
-  window = BoundingBox { x: 0.0, y: 0.0, width: F64(width), height: F64(height) }
   (warning, floor) = (tab.bounding_box(css(".hint-warning")), tab.bounding_box(css(".floor")))
-  expect holds(window, warning) and holds(warning, tab.bounding_box(css(".hint-warning p")))
+  expect holds(window_of(size), warning)
+  expect holds(warning, tab.bounding_box(css(".hint-warning p")))
   expect not warning.overlaps(floor)
   for button in tab.bounding_boxes(css("a, input, button:not(.hint-warning *)")) {
     expect not warning.overlaps(button)

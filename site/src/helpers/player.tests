@@ -1,5 +1,5 @@
 // What the page tests do with their hands and eyes.
-import test_tabs { BoundingBox, BrowserTab, css, wait }
+import test_tabs { BrowserTab, css, wait }
 import ../rules/passenger { Seat }
 import ../rules/service { Train }
 import ../rules/species { Species }
@@ -48,13 +48,6 @@ pub fn drawn_at(tab: BrowserTab, species: Str) -> Text {
     y + body.height / cell - 1.0,
   ].map(it => it.round().to_int_clamped(-99, 99)) else panic("a box has four sides")
   "{left},{top} to {right},{bottom}"
-}
-
-pub fn holds(outer: BoundingBox, box: BoundingBox) -> Bool {
-  outer.x <= box.x
-    and box.x + box.width <= outer.x + outer.width + 0.5
-    and outer.y <= box.y
-    and box.y + box.height <= outer.y + outer.height + 0.5
 }
 
 pub fn ride(who: Int) -> Text { css(".rides li:nth-child({who + 1}) .ride") }

@@ -1,5 +1,6 @@
-import test_tabs { BrowserTab, becomes_true, css, open_blank_tab, open_tab, wait }
+import test_tabs { BrowserTab, becomes_true, css, open_tab, wait }
 import ../helpers/player { notice, press_keys }
+import ../helpers/screen { open_on_screen }
 import ../rules/samples { link_to_a_solution }
 
 with test_tabs
@@ -130,11 +131,8 @@ fn press_at(tab: BrowserTab, x: F64, y: F64, is_touch: Bool) {
 
 test "a slow second press on Depart doesn't skip the journey, and then Next train works" {
   (width, is_touch) = each((390, true), (1280, false))
-  tab = open_blank_tab()
-  if is_touch { tab.add_touch_screen() }
+  tab = open_on_screen(link_to_a_solution, is_touch: is_touch, size: (width, 800))
   tab.set_frame_rate(5)
-  tab.resize(width, 800)
-  tab.visit(link_to_a_solution)
   depart = tab.bounding_box("Depart")
   for pause in [500ms, 1s, 1.5s] {
     press_at(tab, depart.x + depart.width / 2.0, depart.y + depart.height / 2.0, is_touch)
@@ -159,11 +157,9 @@ test "Next train doesn't wait once the journey has been skipped to its end" {
 test "on any screen, no press where Depart was disturbs a journey's first two seconds" {
   set_time_limit(120s)
   is_touch = each(false, true)
-  tab = open_blank_tab()
-  if is_touch { tab.add_touch_screen() }
+  address = each("/?train=dawn&day=1", "/?train=express&day={Int.max_value()}")
+  tab = open_on_screen(address, is_touch: is_touch)
   tab.set_frame_rate(2)
-  tab.visit(each("/?train=dawn&day=1", "/?train=express&day={Int.max_value()}"))
-  address = tab.address()
   press_keys(tab, "h ".repeat(12))
   for (width, height) in [(320, 640), (667, 375), (833, 600), (1153, 600), (1600, 800)] {
     tab.resize(width, height)

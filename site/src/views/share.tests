@@ -1,8 +1,9 @@
-import test_tabs { BoundingBox, BrowserTab, css, open_blank_tab, open_tab, wait }
+import test_tabs { BrowserTab, css, open_tab, wait }
 import ../helpers/player {
-  finish_by_hand, holds, notice, on_this_site, point_at_cell, point_at_slot, presence, press_keys,
+  finish_by_hand, notice, on_this_site, point_at_cell, point_at_slot, presence, press_keys,
   whereabouts,
 }
+import ../helpers/screen { holds, open_on_screen, window_of }
 import ../rules/samples { first, link_to_the_pair, seat_at, the_pair }
 import ../rules/service { Service, Train }
 import ../rules/timetable { Timetable }
@@ -101,9 +102,7 @@ fn share_on_a_phone(size: (Int, Int)) -> BrowserTab {
   train = Train { service: :express, day: 37 }
   var seats = Timetable(train).solution.seats()
   seats[4] = none
-  tab = open_blank_tab()
-  tab.add_touch_screen()
-  tab.visit(express)
+  tab = open_on_screen(express)
   finish_by_hand(tab, train, seats)
   tab.resize(size.0, size.1)
   button = tab.bounding_box("Share")
@@ -111,10 +110,6 @@ fn share_on_a_phone(size: (Int, Int)) -> BrowserTab {
   tab.tap("Share")
   wait(1s)
   tab
-}
-
-fn window_of(size: (Int, Int)) -> BoundingBox {
-  BoundingBox { x: 0.0, y: 0.0, width: F64(size.0), height: F64(size.1) }
 }
 
 fn expect_all_eleven(tab: BrowserTab, link: Str) {

@@ -1,5 +1,6 @@
 import test_tabs { BrowserTab, css, open_tab }
-import ../helpers/player { holds, notice, open_seated, press_keys, tap_slot }
+import ../helpers/player { notice, open_seated, press_keys, tap_slot }
+import ../helpers/screen { holds }
 import ../rules/samples { first, misses_the_corner }
 import ../rules/service { Service, Train }
 import ../rules/timetable { Timetable }
