@@ -1,5 +1,7 @@
+// Records that can't be read whole.
 import random { Rng }
-import test_tabs { css, open_tab }
+import test_tabs { css, open_tab, wait }
+import ../helpers/player { press_keys, seated }
 import ../helpers/record { alter_record, entry_of, old_draft, open_saved, record_of_entries }
 import ../rules/timetable { Timetable }
 
@@ -83,4 +85,39 @@ test "of two tabs, only the one that saves over the damage mentions it" with tes
   other.press("h")
   expect tab.count(css(".toast")) == 1 and other.count(css(".toast")) == 0
   expect tab.count(css(".ride.seated")) == 3
+}
+
+const apology = "Some saved work couldn't be read, and has been lost."
+
+test "a train that this version doesn't know costs no other its work, and is mentioned once"
+    with test_tabs {
+  tab = open_tab("/")
+  press_keys(tab, "h h h h d")
+  wait(2s)
+  tab.click("Next train")
+  press_keys(tab, "h h")
+  alter_record(tab, "early", "night", is_heard: each(false, true))
+  tab.visit("/?train=dawn&day=1")
+  expect seated(tab).size == 4 and tab.count(css(".departures a:first-child .finished")) == 1
+  expect tab.is_visible(apology)
+  tab.click(css(".departures a", showing: "Rush Hour"))
+  tab.press("h")
+  tab.reload()
+  expect seated(tab).size == 1 and not tab.is_visible(apology)
+  tab.click(css(".departures a", showing: "Dawn Shuttle"))
+  expect seated(tab).size == 4 and tab.count(css(".departures a:first-child .finished")) == 1
+  expect not tab.is_visible(apology)
+}
+
+test "a record that's all nonsense is mentioned, and saving starts afresh" with test_tabs {
+  tab = open_saved(each("oops", "", "null", "[1]", `{"drafts":7}`))
+  expect tab.address() == "/?train=dawn&day=1" and seated(tab).is_empty()
+  expect tab.is_visible(apology)
+  tab.press("h")
+  tab.reload()
+  expect seated(tab) == ["Percy"] and not tab.is_visible(apology)
+}
+
+test "nothing is said to be lost when nothing was saved" with test_tabs {
+  expect not open_tab("/").is_visible(apology)
 }

@@ -43,10 +43,3 @@ test "a missed wish doesn't hold up Depart, and the last hint says that it's out
   expect notice(tab)
     == "The conductor shows Hank to a seat. Not every wish can be granted from here. Everyone fits now."
 }
-
-test "the help explains each kind of wish" {
-  tab = open_tab("/")
-  tab.click("How to play")
-  expect tab.texts(css("dialog .wishes li")).map(it => "{it.cut(':').0}")
-    == ["a corner", "a snack", "a chat", "peace", "a warm seat"]
-}

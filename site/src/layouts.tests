@@ -1,11 +1,12 @@
+// Where things are on screens of every size, from a phone's to a wide desktop's.
 import json
 import test_tabs { BoundingBox, BrowserTab, css, open_tab, wait }
 import ./helpers/player { notice, open_seated, presence, press_keys }
-import ./helpers/record { record_of, set_record }
+import ./helpers/record { open_saved, record_of, set_record }
 import ./helpers/screen { holds, open_on_screen, window_of }
 import ./rules/samples { hinted_link_to_the_pair, link_to_a_solution, plain_link, seat_at }
 import ./rules/search
-import ./rules/service { Service, Train }
+import ./rules/service { Day, Service, Train }
 import ./rules/timetable { Timetable }
 
 with test_tabs
@@ -33,6 +34,47 @@ fn expect_to_show(tab: BrowserTab, size: (Int, Int), areas: [(Str, Str)]) {
 fn expect_all_to_show(tab: BrowserTab, size: (Int, Int), in_the_stage: Str) {
   expect holds(window_of(size), tab.bounding_box(css(".page")))
   expect_to_show(tab, size, [masthead_area, (".stage", in_the_stage), desk_area, timetable_area])
+}
+
+test "on a phone, the largest train's floor, buttons and line all show at once" {
+  tab = open_tab("/?train=express&day=1")
+  tab.resize(each(360, 390), 800)
+  expect not tab.overflows_horizontally(css("html"))
+    and not tab.overflows_horizontally(css(".desk"))
+  line = tab.bounding_box(css(".line-map"))
+  expect line.y + line.height <= 800.0 and tab.bounding_box(css("#scene .floor")).width > 300.0
+}
+
+// This player has finished every train on this day, so the departure board is full of ticks.
+fn regular(day: Day) -> BrowserTab {
+  trains = Service.all.map(service => Train { service, day })
+  tab = open_saved(record_of(visited: trains, awards: trains))
+  expect tab.count(css(".finished")) == 6
+  tab
+}
+
+test "on a phone that's on its side, the ticks don't push Next day off the screen" {
+  tab = regular(1)
+  tab.resize(844, 390)
+  next_day = tab.bounding_box("Next day")
+  expect next_day.x + next_day.width <= 844.0
+}
+
+test "the page fits any window, on any day, while planning and during the journey" {
+  set_time_limit(120s)
+  tab = regular(each(1, 365, Int.max_value()))
+  if each(false, true) {
+    press_keys(tab, "h ".repeat(12) + "d")
+    tab.click("Pause")
+  }
+
+  // These take in the narrowest width of each layout in css/narrow.css.
+  for width in 321..1300 by 64 {
+    tab.resize(width, 600)
+    for part in ["html", ".masthead", ".masthead h1", ".desk"] {
+      expect not tab.overflows_horizontally(css(part))
+    }
+  }
 }
 
 test "on a phone that's on its side, the Express shows whole, and Terry can be dragged aboard" {
