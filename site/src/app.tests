@@ -1,7 +1,7 @@
 // The page as a whole: going from train to train, and playing at random.
 import random
 import test_tabs { BrowserTab, css, open_tab, wait }
-import ./helpers/player { press_keys, rides }
+import ./helpers/player { press_keys, rides, seated, stars_in }
 
 with test_tabs
 
@@ -30,6 +30,21 @@ test "departing ticks off the train, and the next one starts with its planning" 
   tab.reload()
   expect tab.count(css(".finished")) == 1
     and tab.count(css(".departures a:first-child .finished")) == 1
+}
+
+test "the next morning follows the Express, and each train opens at the day it was last on" {
+  tab = open_tab("/?train=early&day=5")
+  tab.visit("/?train=express&day=37")
+  press_keys(tab, "h ".repeat(12))
+  tab.click("Depart")
+  tab.click("Skip to the end")
+  tab.click("Next train")
+  expect tab.address() == "/?train=dawn&day=38"
+  tab.click(css(".departures a", showing: "Early Bird"))
+  expect tab.address() == "/?train=early&day=5"
+  tab.click(css(".departures a", showing: "Extinction Express"))
+  expect tab.address() == "/?train=express&day=37" and seated(tab).size == 12
+  expect stars_in(tab, ".day") == "1 star"
 }
 
 test "clicking about at random breaks nothing" {

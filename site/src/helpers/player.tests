@@ -75,6 +75,13 @@ pub fn on_this_site(link: Str?) -> Text {
 
 pub fn notice(tab: BrowserTab) -> Text { tab.texts(css(".notice p")).join("") }
 
+// The stars that are drawn in one part of the page, as in "3 stars".
+pub fn stars_in(tab: BrowserTab, place: Str) -> Text {
+  label = tab.name_of(css("{place} .rating"))
+  expect label.starts_with("{tab.count(css("{place} .won"))} star")
+  label
+}
+
 // This leaves the button down.
 pub fn drag_from_slot(tab: BrowserTab, who: Int, x: F64, y: F64) {
   point_at_slot(tab, who)

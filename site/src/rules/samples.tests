@@ -36,5 +36,6 @@ pub const plain_link = "/?train=dawn&day=1"
 pub const link_to_the_pair = "{plain_link}&s={code_of_the_pair}"
 pub const hinted_link_to_the_pair = "{plain_link}&s={hinted_code_of_the_pair}"
 
-// This solution was found by hand, and grants Val's wish.
+// This solution grants Val's wish.
 pub const link_to_a_solution = "{plain_link}&s=n52w13e21w42sb45d5c00"
+pub const hinted_link_to_a_solution = "{plain_link}&s=h52w13e21w42s14b883dd"

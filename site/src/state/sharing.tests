@@ -1,9 +1,9 @@
 import test_tabs { BrowserTab, css, open_blank_tab, open_tab, wait }
-import ../helpers/player { finish_by_hand, press_keys, whereabouts }
-import ../helpers/record { record_in }
+import ../helpers/player { finish_by_hand, press_keys, seated, stars_in, whereabouts }
+import ../helpers/record { record_in, set_record }
 import ../rules/samples {
-  code_of_the_pair, first, hinted_link_to_the_pair, link_to_a_solution, link_to_the_pair,
-  plain_link, seat_at, the_pair,
+  code_of_the_pair, first, hinted_link_to_a_solution, hinted_link_to_the_pair, link_to_a_solution,
+  link_to_the_pair, plain_link, seat_at, the_pair,
 }
 
 with test_tabs
@@ -144,6 +144,44 @@ test "an empty car that takes a link's hint says so, until the player is done wi
   expect not open_tab(link_to_the_pair, browser: "friend").has_text(css("body"), "hint")
 }
 
+test "Undo ends the warning, and Redo brings back the hint without it" {
+  tab = open_tab(hinted_link_to_a_solution)
+  expect tab.is_visible(hint_warning)
+  tab.click("Undo")
+  expect seated(tab).is_empty() and not tab.is_visible(hint_warning)
+  tab.click("Redo")
+  expect seated(tab).size == 4 and stars_in(tab, ".forecast") == "1 star"
+  expect not tab.is_visible(hint_warning)
+}
+
+test "a reload ends the warning, but not the hint" {
+  tab = open_tab(hinted_link_to_a_solution)
+  tab.reload()
+  expect stars_in(tab, ".forecast") == "1 star" and not tab.is_visible(hint_warning)
+}
+
+test "the warning stays during the journey, which plays on when it's dismissed" {
+  tab = open_tab(hinted_link_to_a_solution)
+  tab.set_frame_rate(5)
+  tab.click("Depart")
+  expect tab.is_visible(hint_warning)
+  tab.click("Dismiss")
+  wait(2s)
+  expect not tab.is_visible(hint_warning) and tab.is_visible("Pause")
+  expect tab.count(css(".actor[data-doing=boarding]")) == 2
+  tab.click("Skip to the end")
+  expect stars_in(tab, ".ending") == "1 star"
+}
+
+test "only the link's tab has the warning, and keeps it until another tab empties the car" {
+  (tab, other) = (open_tab(hinted_link_to_a_solution), open_tab(plain_link))
+  expect tab.is_visible(hint_warning) and not other.is_visible(hint_warning)
+  press_keys(other, "n backspace")
+  expect seated(tab) == ["Val", "Percy", "Hank"] and tab.is_visible(hint_warning)
+  other.click("Clear")
+  expect seated(tab).is_empty() and not tab.is_visible(hint_warning)
+}
+
 // The second tab works on the puzzle while the question is open, so that may be out of date.
 test "a link's hint is told of, whatever the car had before the question and has after it" {
   set_time_limit(120s)
@@ -169,7 +207,7 @@ test "the question says how long Undo lasts, and Undo then brings back a three-s
   )
   tab.click("Use the link's seats")
   tab.click("Undo")
-  expect tab.is_visible("4 of 4 seated") and tab.name_of(css(".forecast .rating")) == "3 stars"
+  expect tab.is_visible("4 of 4 seated") and stars_in(tab, ".forecast") == "3 stars"
 }
 
 // What a player might do between using a link's seats and wanting their own back, with the words
@@ -246,4 +284,13 @@ test "a link can be opened when nothing can be saved" {
   tab.set_storage_full(true)
   tab.visit(link_to_the_pair)
   expect whereabouts(tab) == pair_seated and tab.address() == plain_link
+}
+
+test "a link doesn't ask about seats that are on another tab's screen but no longer saved" {
+  tab = open_tab(link_to_a_solution)
+  set_record(tab, none)
+  expect seated(tab).size == 4
+  other = open_tab(link_to_the_pair)
+  expect not is_asking(other) and not is_asking(tab)
+  expect whereabouts(other) == pair_seated and whereabouts(tab) == pair_seated
 }

@@ -1,9 +1,10 @@
 import random
 import test_tabs { BrowserTab, css, open_tab }
 import ../helpers/player {
-  drag_from_slot, drawn_at, notice, open_with, presence, press_keys, seated, whereabouts_of,
+  drag_from_slot, drawn_at, notice, open_with, presence, press_keys, seated, stars_in,
+  whereabouts_of,
 }
-import ../rules/samples { first, seat_at }
+import ../rules/samples { first, link_to_a_solution, seat_at }
 import ../rules/service { Train }
 
 with test_tabs
@@ -111,6 +112,17 @@ test "each hint seats one commuter until the puzzle is solved, and can be undone
   press_keys(tab, "h h h h")
   expect notice(tab) == "Everyone fits, and everyone can reach a door. All aboard!"
   expect tab.is_disabled("Hint")
+}
+
+test "the conductor tells a commuter's wish when the player chooses it, but not when a hint does" {
+  tab = open_tab(link_to_a_solution)
+  press_keys(tab, "n n backspace h")
+  all_aboard = "Everyone fits, and everyone can reach a door. All aboard!"
+  expect tab.texts(css(".ride.seated[aria-pressed=true]")) == ["Val"]
+  expect notice(tab) == all_aboard and stars_in(tab, ".forecast") == "1 star"
+  press_keys(tab, "escape n n")
+  expect notice(tab) == "{all_aboard} Val wishes for a corner: to cover a corner square (granted)."
+  expect stars_in(tab, ".forecast") == "1 star"
 }
 
 test "a hint moves someone who's in a hopeless seat" {

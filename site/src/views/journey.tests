@@ -1,5 +1,5 @@
 import test_tabs { BrowserTab, becomes_true, css, open_tab, wait }
-import ../helpers/player { notice, press_keys }
+import ../helpers/player { notice, press_keys, stars_in }
 import ../helpers/screen { open_on_screen }
 import ../rules/samples { link_to_a_solution }
 
@@ -137,7 +137,7 @@ test "a slow second press on Depart doesn't skip the journey, and then Next trai
   for pause in [500ms, 1s, 1.5s] {
     press_at(tab, depart.x + depart.width / 2.0, depart.y + depart.height / 2.0, is_touch)
     expect tab.address() == "/?train=dawn&day=1" and tab.is_visible("Pause")
-    expect tab.name_of(css(".day .rating")) == "3 stars"
+    expect stars_in(tab, ".day") == "3 stars"
     wait(pause)
   }
 

@@ -1,5 +1,5 @@
 import test_tabs { BrowserTab, css, open_tab }
-import ../helpers/player { finish_by_hand, notice, press_keys }
+import ../helpers/player { finish_by_hand, notice, press_keys, stars_in }
 import ../helpers/record { old_draft, open_saved, record_in, record_of, set_record }
 import ../rules/passenger { Seat }
 import ../rules/samples { first, misses_the_corner }
@@ -11,18 +11,12 @@ with test_tabs
 // These grant every wish, and are where hints seat everyone from an empty car.
 fn best_seats(train: Train) -> List<Seat?> { Timetable(train).solution.seats() }
 
-fn shown(tab: BrowserTab, place: Str) -> Text {
-  label = tab.name_of(css("{place} .rating"))
-  expect label.starts_with("{tab.count(css("{place} .won"))} star")
-  label
-}
-
 // Returns the stars in the paper, which have to be those that were forecast.
 fn depart(tab: BrowserTab) -> Text {
-  forecast = shown(tab, ".forecast")
+  forecast = stars_in(tab, ".forecast")
   tab.click("Depart")
   tab.click("Skip to the end")
-  expect shown(tab, ".ending") == forecast
+  expect stars_in(tab, ".ending") == forecast
   forecast
 }
 
@@ -35,7 +29,7 @@ test "the same seats earn one star by hints and three by hand, and the puzzle ke
   expect tab.count(css(".rating")) == 0
   press_keys(tab, "h ".repeat(12))
   expect tab.count(css(".masthead .rating")) == 0
-  expect depart(tab) == "1 star" and shown(tab, ".day") == "1 star"
+  expect depart(tab) == "1 star" and stars_in(tab, ".day") == "1 star"
   expect review(tab)
     == "Every wish was granted. One star. For two, clear the car and take no hint. For three, grant every wish too."
 
@@ -50,7 +44,7 @@ test "the same seats earn one star by hints and three by hand, and the puzzle ke
   press_keys(tab, "h ".repeat(12))
   expect depart(tab) == "1 star"
   tab.reload()
-  expect shown(tab, ".day") == "3 stars" and shown(tab, ".departures") == "3 stars"
+  expect stars_in(tab, ".day") == "3 stars" and stars_in(tab, ".departures") == "3 stars"
 }
 
 test "a solution by hand that misses the wish earns two, and the paper names the wisher" {
@@ -62,7 +56,7 @@ test "a solution by hand that misses the wish earns two, and the paper names the
   press_keys(tab, "n backspace h")
   expect notice(tab)
     .starts_with("The conductor shows Terry to a seat. Not every wish can be granted")
-  expect depart(tab) == "1 star" and shown(tab, ".day") == "2 stars"
+  expect depart(tab) == "1 star" and stars_in(tab, ".day") == "2 stars"
 }
 
 test "a hint that's undone still counts, after a reload and in a tab that was open all along" {
@@ -81,9 +75,9 @@ test "it counts in a tab that slept through it, and goes straight to Depart" {
   finish_by_hand(tab, first, best_seats(first))
   press_keys(elsewhere, "h h h h")
   set_record(tab, record_in(elsewhere), is_heard: false)
-  expect shown(tab, ".forecast") == "3 stars"
+  expect stars_in(tab, ".forecast") == "3 stars"
   tab.click("Depart")
-  expect shown(tab, ".day") == "1 star"
+  expect stars_in(tab, ".day") == "1 star"
 }
 
 test "a hint in another tab doesn't change what a journey that's playing has earned" {
@@ -91,10 +85,10 @@ test "a hint in another tab doesn't change what a journey that's playing has ear
   finish_by_hand(tab, first, best_seats(first))
   expect depart(tab) == "3 stars"
   press_keys(other, "n backspace h")
-  expect depart(other) == "1 star" and shown(other, ".day") == "3 stars"
-  expect shown(tab, ".ending") == "3 stars"
+  expect depart(other) == "1 star" and stars_in(other, ".day") == "3 stars"
+  expect stars_in(tab, ".ending") == "3 stars"
   tab.click("Back to the plan")
-  expect shown(tab, ".forecast") == "1 star"
+  expect stars_in(tab, ".forecast") == "1 star"
 }
 
 test "undoing Clear brings the hints back" {
@@ -116,6 +110,6 @@ test "undoing a hint that leaves the car empty ends it, unless it's redone" {
 
 test "an old tick is one star, and old seats count as hinted" {
   tab = open_saved(record_of(drafts: [old_draft(first, best_seats(first))], awards: [first]))
-  expect shown(tab, ".day") == "1 star" and tab.count(css(".toast")) == 0
-  expect depart(tab) == "1 star" and shown(tab, ".day") == "1 star"
+  expect stars_in(tab, ".day") == "1 star" and tab.count(css(".toast")) == 0
+  expect depart(tab) == "1 star" and stars_in(tab, ".day") == "1 star"
 }

@@ -1,7 +1,7 @@
 import test_tabs { BrowserTab, css, open_tab, wait }
 import ../helpers/player {
   finish_by_hand, notice, on_this_site, point_at_cell, point_at_slot, presence, press_keys,
-  whereabouts,
+  stars_in, whereabouts,
 }
 import ../helpers/screen { holds, open_on_screen, window_of }
 import ../rules/samples { first, link_to_the_pair, seat_at, the_pair }
@@ -68,7 +68,7 @@ test "a journey can be shared, and its link opens the plan" {
   expect tab.is_visible("Pause")
   friend = open_tab(on_this_site(tab.copied()), browser: "friend")
   expect whereabouts(friend) == whereabouts(tab) and friend.is_enabled("Depart")
-  expect friend.name_of(css(".forecast .rating")) == "3 stars"
+  expect stars_in(friend, ".forecast") == "3 stars"
   expect friend.count(css(".masthead .rating")) == 0
 }
 
@@ -80,7 +80,7 @@ test "a link doesn't turn a hinted solution into three stars, here or in another
   opener = open_tab(link, browser: each("tab", "friend"))
   opener.reload()
   opener.click("Depart")
-  expect opener.name_of(css(".day .rating")) == "1 star"
+  expect stars_in(opener, ".day") == "1 star"
 }
 
 test "every train's full car fits in 60 more characters, even on the last day" {
