@@ -16,8 +16,8 @@ import ./views/scene { Scene }
 import ./views/timetable { Timetable }
 
 // A link's seats count as agreed to only once the player has said yes.
-claim before Attempt.receive(is_agreed: is_agreed) {
-  if is_agreed { dialog.confirm returned true }
+claim before Attempt.receive(agreed_to: agreed_to) {
+  if agreed_to is not none { dialog.confirm returned true }
 }
 
 with Copier = BrowserCopier {}

@@ -15,8 +15,12 @@ import ../rules/wish { Wish, are_all, grants_all }
 // The seats, and whether a hint counts with them.
 pub data Work { seats: List<Seat?> = [], is_hinted: Bool = false }
 
-// What came of a link's seats. If the player has to be asked, it says whether they bring a hint.
-pub type Reception = unreadable | must_ask(brings_a_hint: Bool) | seated
+// What the player is asked before a link's seats replace their own. It tells of a hint too if the
+// link would make one count.
+pub type Question = about_seats | about_seats_and_hint
+
+// What came of a link's seats.
+pub type Reception = unreadable | must_ask(Question) | seated
 
 // The history has only that work, so Undo can't bring back another puzzle. There's no film while
 // the player is planning.
@@ -161,24 +165,19 @@ fn Attempt.known_solution(self) -> Plan {
 }
 
 // Takes a link's seats as one step, unless they'd replace the player's own without agreement.
-// `was_warned` is whether the question that they agreed to told of a hint.
-pub fn Attempt.receive(
-  edit self,
-  code: Str,
-  is_agreed: Bool,
-  was_warned: Bool = false,
-) -> Reception {
+// `agreed_to` is the question that they've said yes to, if there has been one.
+pub fn Attempt.receive(edit self, code: Str, agreed_to: Question? = none) -> Reception {
   claim (result == :unreadable) == (link.read(@train, old @plan, code) is none)
 
   // The player's seats are never replaced unless they agree, nor by a link that can't be read.
-  claim if (old @plan.has_anyone_sat() and not is_agreed) or result != :seated {
+  claim if (old @plan.has_anyone_sat() and agreed_to is none) or result != :seated {
     identical(self, old self)
   }
 
   // A link never makes a hint count without a warning, here or in the question about the player's
   // seats. One that makes no hint count brings no warning.
   claim if @is_hinted and not old @is_hinted {
-    @warns_of_hint or (was_warned and old @plan.has_anyone_sat())
+    @warns_of_hint or (agreed_to == :about_seats_and_hint and old @plan.has_anyone_sat())
   } else {
     old @warns_of_hint or not @warns_of_hint
   }
@@ -189,7 +188,7 @@ pub fn Attempt.receive(
     if sender.code() returns sent and sent == code and sender.train == @train and @film is none {
       if old @plan == sender.plan {
         result == :seated and identical(self, old self)
-      } else if is_agreed or not old @plan.has_anyone_sat() {
+      } else if agreed_to is not none or not old @plan.has_anyone_sat() {
         result == :seated
           and @plan == sender.plan
           and @is_hinted == (sender.is_hinted or (old @is_hinted and @plan.has_anyone_sat()))
@@ -208,13 +207,21 @@ pub fn Attempt.receive(
     }
   }
 
-  if @plan.has_anyone_sat() and shared.plan != @plan and not is_agreed {
-    return :must_ask(shared.is_hinted and not @is_hinted)
+  (had_seats, had_hint) = (@plan.has_anyone_sat(), @is_hinted)
+  if had_seats and shared.plan != @plan and agreed_to is none {
+    return :must_ask(
+      if shared.is_hinted and not had_hint { :about_seats_and_hint } else { :about_seats }
+    )
   }
 
-  knows_of_hint = @is_hinted or (was_warned and @plan.has_anyone_sat())
   @adopt(shared.plan, is_hinted: shared.is_hinted)
-  if @is_hinted and not knows_of_hint { @warns_of_hint = true }
+
+  // A new hint brings the warning, unless the question told of it. A car that another tab has
+  // emptied since the question gets the warning too, as any empty car does.
+  if @is_hinted and not had_hint and not (had_seats and agreed_to == :about_seats_and_hint) {
+    @warns_of_hint = true
+  }
+
   :seated
 }
 

@@ -14,7 +14,7 @@ type Step =
   | hint
   | undo
   | redo
-  | link(is_hinted: Bool, is_agreed: Bool)
+  | link(is_hinted: Bool, agreed_to: Question?)
 
 fn perform(edit attempt: Attempt, step: Step) {
   match step {
@@ -24,9 +24,9 @@ fn perform(edit attempt: Attempt, step: Step) {
     :hint => _ = attempt.take_hint()
     :undo => attempt.undo()
     :redo => attempt.redo()
-    :link(is_hinted, is_agreed) => {
+    :link(is_hinted, agreed_to) => {
       code = if is_hinted { hinted_code_of_the_pair } else { code_of_the_pair }
-      _ = attempt.receive(code, is_agreed)
+      _ = attempt.receive(code, agreed_to: agreed_to)
     }
   }
 }

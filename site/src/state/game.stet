@@ -9,7 +9,7 @@ import ../rules/service { Train }
 import ../rules/stars
 import ../rules/wish { Wish }
 import ./address
-import ./attempt { Attempt, Reception }
+import ./attempt { Attempt, Question, Reception }
 import ./diary
 
 // A chosen passenger rests wherever the plan has it, unless it's held over a seat that it hasn't
@@ -165,8 +165,8 @@ pub fn take_hint() {
 pub fn link() -> Text { address.to_share(@train, @attempt.code()) }
 
 // A link comes with a newly loaded page, so nobody is chosen and no journey is playing.
-pub fn receive(code: Str, is_agreed: Bool, was_warned: Bool = false) -> Reception {
-  change((edit it) => it.receive(code, is_agreed, was_warned: was_warned))
+pub fn receive(code: Str, agreed_to: Question? = none) -> Reception {
+  change((edit it) => it.receive(code, agreed_to: agreed_to))
 }
 
 pub fn dismiss_warning() { @attempt.dismiss_warning() }

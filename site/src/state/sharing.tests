@@ -190,12 +190,12 @@ test "a link's hint is told of, whatever the car had before the question and has
   other = open_tab(plain_link)
   press_keys(other, before)
   tab = open_tab(hinted_link_to_the_pair)
-  was_warned = tab.has_text(css("dialog"), "A hint counts")
+  told_of_hint = tab.has_text(css("dialog"), "A hint counts")
   other.click("Clear")
   press_keys(other, after)
   tab.click("Use the link's seats")
-  expect whereabouts(tab) == pair_seated and was_warned == (before != "h")
-  expect tab.is_visible(hint_warning) == (after == "" or (after != "h" and not was_warned))
+  expect whereabouts(tab) == pair_seated and told_of_hint == (before != "h")
+  expect tab.is_visible(hint_warning) == (after == "" or (after != "h" and not told_of_hint))
 }
 
 test "the question says how long Undo lasts, and Undo then brings back a three-star solution" {

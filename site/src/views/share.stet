@@ -17,10 +17,10 @@ pub view ShareButton() {
     <Icon name={icons.share_2}/>
   </button>
   if sharing.uncopied is some(link) {
-    <dialog.Dialog class="uncopied" aria-labelledby="uncopied" on.close={sharing.dismiss()}>
+    <dialog.Dialog class="uncopied" aria-labelledby="uncopied" on.close={sharing.close_uncopied()}>
       <header>
         <h2 id="uncopied">"Copy this link"</h2>
-        <button class="ghost icon" aria-label="Close" on.click={sharing.dismiss()}>
+        <button class="ghost icon" aria-label="Close" on.click={sharing.close_uncopied()}>
           <Icon name={icons.x}/>
         </button>
       </header>
