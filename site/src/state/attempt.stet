@@ -12,7 +12,13 @@ import ../rules/stars { Stars }
 import ../rules/timetable { Timetable }
 import ../rules/wish { Wish, are_all, grants_all }
 
-// The seats, and whether a hint counts with them.
+// The seats, and whether a hint counts with them. That pair has three forms:
+// - Work is what Undo keeps and the diary hands over. It has no puzzle, so it can be had without
+//   generating one, and each of its seats has to be allowed afresh.
+// - link.Seating has a whole Plan, since a link's seats are checked as they're read, and are taken
+//   all together or not at all.
+// - diary.Draft is Work as it's saved, with its train. Its fields and defaults are the record's
+//   format, which mustn't change when Work does.
 pub data Work { seats: List<Seat?> = [], is_hinted: Bool = false }
 
 // What the player is asked before a link's seats replace their own. It tells of a hint too if the
@@ -22,13 +28,13 @@ pub type Question = about_seats | about_seats_and_hint
 // What came of a link's seats.
 pub type Reception = unreadable | must_ask(Question) | seated
 
-// The history has only that work, so Undo can't bring back another puzzle. There's no film while
-// the player is planning.
+// The history has only Work, so Undo can't bring back another puzzle. There's no film while the
+// player is planning.
 pub type Attempt {
   pub readonly train: Train,
   timetable: Timetable,
   pub readonly plan: Plan,
-  pub readonly is_hinted: Bool,
+  pub readonly is_hinted: Bool = false,
   pub readonly warns_of_hint: Bool = false,
   pub readonly last_hint: Hint? = none,
   pub readonly history: History<Work> = History.new(),
@@ -46,9 +52,10 @@ pub type Attempt {
   claim every method {
     if old @film is not none { @plan == old @plan and @is_hinted == old @is_hinted }
   }
-  // A hint counts until the car is next empty, and no longer. Another tab may have emptied it.
+  // A hint counts until the car is next empty, and no longer. Another tab may have emptied it, so
+  // catch_up can end a hint, through show.
   claim if @is_hinted { @plan.has_anyone_sat() }
-  claim every method except [catch_up] {
+  claim every method except [catch_up, show] {
     if old @is_hinted and @plan.has_anyone_sat() { @is_hinted }
   }
   // Only a link brings the warning of a hint. It stays while it's true, unless it's dismissed.
@@ -69,8 +76,9 @@ pub fn Attempt.new(train: Train, saved: Work) -> Attempt {
   claim result.is_hinted == (saved.is_hinted and result.plan.has_anyone_sat())
 
   timetable = Timetable(train)
-  plan = timetable.blank().with_seats(saved.seats)
-  Attempt { train, timetable, plan, is_hinted: saved.is_hinted and plan.has_anyone_sat() }
+  var attempt = Attempt { train, plan: timetable.blank(), timetable }
+  attempt.show(attempt.plan.with_seats(saved.seats), saved.is_hinted)
+  attempt
 }
 
 pub fn Attempt.work(self) -> Work { Work { seats: @plan.seats(), is_hinted: @is_hinted } }
@@ -227,7 +235,7 @@ pub fn Attempt.receive(edit self, code: Str, agreed_to: Question? = none) -> Rec
 
 pub fn Attempt.dismiss_warning(edit self) { @warns_of_hint = false }
 
-// Each new step comes through here.
+// Each new step comes through here. A hint that counted already goes on counting.
 fn Attempt.adopt(edit self, take changed: Plan, is_hinted: Bool = false) {
   proved require is_same_puzzle(changed, @plan)
   claim if @film is none { @plan == old changed }
@@ -237,29 +245,28 @@ fn Attempt.adopt(edit self, take changed: Plan, is_hinted: Bool = false) {
 
   if @film is not none or changed == @plan { return }
   @history.record(@work())
-  @show(changed, is_hinted)
+  @show(changed, @is_hinted or is_hinted)
 }
 
-// Any hint that counted already goes on counting, as does one that comes with these seats.
+// Every change of seats ends here. An empty car ends any hint, and so its warning too.
 fn Attempt.show(edit self, take plan: Plan, is_hinted: Bool) {
   proved require is_same_puzzle(plan, @plan) and @film is none
+  claim @plan == old plan and @is_hinted == (is_hinted and @plan.has_anyone_sat())
 
-  @is_hinted = (@is_hinted or is_hinted) and plan.has_anyone_sat()
+  @is_hinted = is_hinted and plan.has_anyone_sat()
   @warns_of_hint = @warns_of_hint and @is_hinted
   @plan = plan
 }
 
-pub fn Attempt.undo(edit self) {
-  var work = @work()
-  if @film is none and @history.undo(edit work) {
-    @show(@timetable.blank().with_seats(work.seats), work.is_hinted)
-  }
-}
+pub fn Attempt.undo(edit self) { @retrace(History.undo) }
 
-pub fn Attempt.redo(edit self) {
+pub fn Attempt.redo(edit self) { @retrace(History.redo) }
+
+// Any hint that counted already goes on counting, as does one that comes back with the seats.
+fn Attempt.retrace(edit self, step: fn(edit History<Work>, edit Work) -> Bool) {
   var work = @work()
-  if @film is none and @history.redo(edit work) {
-    @show(@timetable.blank().with_seats(work.seats), work.is_hinted)
+  if @film is none and step(edit @history, edit work) {
+    @show(@timetable.blank().with_seats(work.seats), @is_hinted or work.is_hinted)
   }
 }
 
@@ -275,11 +282,9 @@ pub fn Attempt.catch_up(edit self, saved: Work) {
   claim if saved.seats.is_empty() { @plan == old @plan and @is_hinted == old @is_hinted }
 
   if @film is not none or saved.seats.size != @plan.passengers.size { return }
-  latest = @plan.with_seats(saved.seats)
-  is_hinted = saved.is_hinted and latest.has_anyone_sat()
-  if latest == @plan and is_hinted == @is_hinted { return }
-  @history.clear()
-  (@plan, @is_hinted, @warns_of_hint) = (latest, is_hinted, @warns_of_hint and is_hinted)
+  before = @work()
+  @show(@plan.with_seats(saved.seats), saved.is_hinted)
+  if @work() != before { @history.clear() }
 }
 
 // Returns false if the plan isn't solved.

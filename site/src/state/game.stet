@@ -16,7 +16,7 @@ import ./diary
 // taken, or has been dragged outside the car.
 pub type Hold = resting | over(Seat) | outside
 
-pub data Hand { who: Size, facing: Facing, hold: Hold = :resting, is_hinted: Bool = false }
+pub data Hand { who: Size, facing: Facing, hold: Hold = :resting, is_chosen_by_hint: Bool = false }
 
 var attempt = diary.restore(address.train else diary.last_train)
 pub var hand: Hand? = none
@@ -28,7 +28,7 @@ pub live wishes = @attempt.wishes()
 pub live warns_of_hint = @attempt.warns_of_hint
 
 // A hint is news until its passenger is moved or let go, since either of those replaces the hand.
-pub live fresh_hint: Hint? = if @hand?.is_hinted == true { @attempt.last_hint } else { none }
+pub live fresh_hint: Hint? = if @hand?.is_chosen_by_hint == true { @attempt.last_hint } else { none }
 
 // The stretch of track that the floor plan shows.
 pub var stretch = 0
@@ -158,7 +158,7 @@ pub fn clear() {
 pub fn take_hint() {
   put_down()
   pick(change((edit it) => it.take_hint()) else return)
-  if edit @hand is some(held) { held.is_hinted = true }
+  if edit @hand is some(held) { held.is_chosen_by_hint = true }
 }
 
 // This is of the plan and not the preview, so whoever is held over a seat is where it was before.
