@@ -1,5 +1,5 @@
 @import "stet/look";
-@import "./css/page.css";
+@import "./css/masthead.css";
 @import "./css/scene.css";
 @import "./css/figures.css";
 @import "./css/dinosaur.css";
@@ -11,8 +11,7 @@
 @import "./css/help.css";
 @import "./css/share.css";
 @import "./css/season-ticket.css";
-@import "./css/narrow.css";
-@import "./css/sideways.css";
+@import "./css/layouts.css";
 
 @palette { color: #1f6f5c; gray: warm }
 

@@ -15,6 +15,3 @@
 
 .notice .forecast { display: grid; flex: none; justify-items: center; margin-left: auto; font-size: 0.72rem; line-height: 1.3 }
 .forecast .rating { font-size: 0.95rem }
-
-.ending .rating { margin-top: 0.3rem; font-size: 1.6em }
-.ending .review { font-size: 0.9em; line-height: 1.3 }

@@ -68,7 +68,7 @@ test "the page fits any window, on any day, while planning and during the journe
     tab.click("Pause")
   }
 
-  // These take in the narrowest width of each layout in css/narrow.css.
+  // These take in the narrowest width of each layout in css/layouts.css.
   for width in 321..1300 by 64 {
     tab.resize(width, 600)
     for part in ["html", ".masthead", ".masthead h1", ".desk"] {
@@ -131,7 +131,7 @@ test "a wide, low screen shows the scene and the controls, and scrolls to every 
   }
 }
 
-// These take in both sides of each size at which the style sheets change the layout.
+// These take in both sides of each size at which css/layouts.css changes the layout.
 const widths = [667, 832, 833, 993, 1152, 1153, 1199, 1200, 2560]
 const heights = [375, 480, 481, 576, 577, 666]
 

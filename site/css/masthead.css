@@ -1,10 +1,3 @@
-/* The page fills the window, and the scene takes whatever room the rest leaves. */
-.page {
-  display: grid;
-  grid-template-rows: auto minmax(0, 1fr);
-  height: 100dvh;
-}
-
 /* Stars and long days widen the board. The title wraps first, and then the row does. */
 .masthead {
   display: flex;
@@ -51,10 +44,3 @@
   > button:enabled:hover { background: #ffffff1f }
   > button svg { width: 1.4rem; height: 1.4rem }
 }
-
-main {
-  display: grid;
-  grid-template: "stage timetable" minmax(0, 1fr) "desk timetable" auto / minmax(0, 1fr) 28rem;
-}
-
-.stage { grid-area: stage; position: relative; overflow: hidden }
