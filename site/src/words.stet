@@ -1,4 +1,4 @@
-// What the page calls things.
+// What the page calls things, and the conductor's sentences.
 import ./rules/access { Blockage }
 import ./rules/hint { Hint }
 import ./rules/passenger { Passenger, Ride }
@@ -74,14 +74,16 @@ pub fn explain_blockage(plan: Plan, blockage: Blockage) -> Text {
   "{trouble} {names(culprits)} {verb} in the {place}."
 }
 
-pub fn explain_hint(hint: Hint) -> Text {
-  explain_move(hint) + match hint.prospect {
+pub fn explain_hint(hint: Hint, has_solved: Bool = false) -> Text {
+  of_the_wishes = match hint.prospect {
     :unsure => " The conductor isn't sure about the wishes."
 
     // Once somebody has been moved, the wishes may be within reach again.
     :lost if not hint.was_seated => " Not every wish can be granted from here."
     else => ""
   }
+
+  explain_move(hint) + of_the_wishes + if has_solved { " Everyone fits now." } else { "" }
 }
 
 fn explain_move(hint: Hint) -> Text {
@@ -98,6 +100,18 @@ fn explain_move(hint: Hint) -> Text {
     "These seats can't work. The conductor {deed}."
   } else {
     "The conductor isn't sure about these seats, but {deed}."
+  }
+}
+
+pub const all_aboard: Text = "Everyone fits, and everyone can reach a door. All aboard!"
+
+// Until somebody has a seat, this says how to begin.
+pub fn count_waiting(plan: Plan) -> Text {
+  waiting = plan.passengers.count(it => it.seat is none)
+  if waiting == plan.passengers.size {
+    "Drag each commuter into the car. Tap one to choose it, and again to turn it."
+  } else {
+    "{waiting.with_noun("commuter is", "commuters are")} still waiting for a seat."
   }
 }
 
