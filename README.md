@@ -148,8 +148,8 @@ Undo nor Redo brings it back.
 - Undo lasts for one visit, and Clear doesn't ask. So Clear is final after a reload or a change of train.
 - A browser that's killed may lose its last minute of moves. If two tabs save within a few
   milliseconds, one move may be lost.
-- A tab that still has the page from before there were stars keeps everyone's stars when it saves, but
-  all saved seats then count as hinted.
+- A tab that's still open from before there were stars stops saving, and says so, once today's page has
+  saved any seats. The saved seats and stars stay as they are.
 - A link asks only about seats that the browser still has saved. After the site's data is erased, a link
   in a second tab may replace those that are left on the first one's screen.
 - A link's checksum catches accidents. It doesn't stop someone from working out a link that hides a hint.

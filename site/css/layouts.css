@@ -26,8 +26,8 @@ main {
 
   /* Stars go under their train or day, so that they take no width. */
   .departures a, .day { position: relative }
-  .rating.finished { position: absolute; bottom: 0; left: 50%; translate: -50% }
-  .rating.finished svg { width: 0.62rem; height: 0.62rem }
+  .rating.best { position: absolute; bottom: 0; left: 50%; translate: -50% }
+  .rating.best svg { width: 0.62rem; height: 0.62rem }
   .departures a:has(.rating), .day:has(.rating) { padding-block: 0.15rem 0.65rem }
 
   .notice.wordy { gap: 0.4rem; font-size: 0.75rem }

@@ -7,7 +7,7 @@
 }
 
 /* The departure board has room for only those that have been won. */
-.rating.finished {
+.rating.best {
   svg { width: 0.75rem; height: 0.75rem }
   .won { color: inherit; fill: currentColor }
   .unwon { display: none }

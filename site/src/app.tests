@@ -19,17 +19,16 @@ test "a shorter train opens at its first stretch, with nobody chosen" {
   expect tab.value("Stretch of the line") == "0" and tab.is_disabled("Turn")
 }
 
-test "departing ticks off the train, and the next one starts with its planning" {
+test "departing gives the train its stars, and the next one starts with its planning" {
   tab = open_tab("/")
   press_keys(tab, "h h h h")
-  expect tab.count(css(".finished")) == 0
+  expect tab.count(css(".best")) == 0
   tab.press("d")
   wait(2s)
   tab.click("Next train")
   expect tab.address() == "/?train=early&day=1" and tab.is_disabled("Depart")
   tab.reload()
-  expect tab.count(css(".finished")) == 1
-    and tab.count(css(".departures a:first-child .finished")) == 1
+  expect tab.count(css(".best")) == 1 and tab.count(css(".departures a:first-child .best")) == 1
 }
 
 test "the next morning follows the Express, and each train opens at the day it was last on" {

@@ -45,15 +45,15 @@ test "on a phone, the largest train's floor, buttons and line all show at once" 
   expect line.y + line.height <= 800.0 and tab.bounding_box(css("#scene .floor")).width > 300.0
 }
 
-// This player has finished every train on this day, so the departure board is full of ticks.
+// This player has a star on every train on this day, which widens the departure board.
 fn regular(day: Day) -> BrowserTab {
   trains = Service.all.map(service => Train { service, day })
   tab = open_saved(record_of(visited: trains, awards: trains))
-  expect tab.count(css(".finished")) == 6
+  expect tab.count(css(".best")) == 6
   tab
 }
 
-test "on a phone that's on its side, the ticks don't push Next day off the screen" {
+test "on a phone that's on its side, the stars don't push Next day off the screen" {
   tab = regular(1)
   tab.resize(844, 390)
   next_day = tab.bounding_box("Next day")

@@ -16,16 +16,16 @@ Draft is Json
 // `visited` has the latest train of each service, with the latest of all at the end. `is_salvaged`
 // is true from when some of the record can't be read until it's saved again.
 //
-// `finished` has a train once for each star of its best. So an old tick is one star, and a tab that
-// still has the old page keeps the stars when it saves, where it would drop a new field.
+// `awards` has a train once for each star of its best. It's saved as "finished", where a record
+// from before there were stars has each solved puzzle once, which therefore reads as one star.
 data Diary {
   visited: List<Train> = [],
   drafts: List<Draft> = [],
-  finished: List<Train> = [],
+  awards: List<Train> = [],
   is_salvaged: Bool = false,
 }
 
-Diary is Json
+Diary is Json { awards as "finished" }
 
 live saved = storage.slot("dinosaur-commute", Diary {}, from_text: read)
 
@@ -36,7 +36,7 @@ fn read(record: Str) -> Diary? {
   json.try_decode<Diary>(record) else Diary {
     visited: salvage.entries<Train>(record, "visited", lists),
     drafts: salvage.entries<Draft>(record, "drafts", lists),
-    finished: salvage.entries<Train>(record, "finished", lists),
+    awards: salvage.entries<Train>(record, "finished", lists),
     is_salvaged: true,
   }
 }
@@ -60,9 +60,9 @@ fn write(make_change: pure fn(edit Diary)) {
 
 pub live last_train = @saved.value.visited.last() else Train { service: :dawn, day: 1 }
 
-pub fn best(train: Train) -> Stars { stars.best(@saved.value.finished, train) }
+pub fn best(train: Train) -> Stars { stars.best(@saved.value.awards, train) }
 
-pub fn total_stars() -> Int { stars.total(@saved.value.finished) }
+pub fn total_stars() -> Int { stars.total(@saved.value.awards) }
 
 pub fn latest(service: Service) -> Train {
   @saved.value.visited.first_where(it => it.service == service) else Train { service, day: 1 }
@@ -75,9 +75,9 @@ pub fn note_visit(train: Train) {
   })
 }
 
-pub fn note_finish(attempt: Attempt) {
+pub fn note_stars(attempt: Attempt) {
   (train, earned) = (attempt.train, attempt.earnings())
-  write(diary => stars.award(edit diary.finished, train, earned))
+  write(diary => stars.award(edit diary.awards, train, earned))
 }
 
 pub fn save(attempt: Attempt) {

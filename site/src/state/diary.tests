@@ -15,7 +15,7 @@ const drafts: List<Text> = trains.map(train => old_draft(train, Timetable(train)
 // Some of these leave the record as JSON, and some don't.
 const junk: List<Text> = ["", "x", "é", `"`, "\{", "}", "[", "]", ",", "null", `"day":0,`]
 
-// The record of a player who has finished these trains, with one train's entries spoiled.
+// The record of a player who has a star on each of these trains, with one train's entries spoiled.
 fn record_with(spoiled: Int, spoil: fn(Str) -> Text) -> Text {
   lists = [names, drafts, names].map(entries => {
     List.filled_by(entries.size, i => if i == spoiled { spoil(entries[i]) } else { entries[i] })
@@ -32,7 +32,7 @@ fn spoil_at_random(entry: Str, edit rng: Rng) -> Text {
   splice(entry, rng.below(entry.size), rng.below(8), junk[rng.below(junk.size)])
 }
 
-test "however one train's entries are spoiled, the others keep their days, seats and ticks"
+test "however one train's entries are spoiled, the others keep their days, seats and stars"
     with test_tabs {
   set_time_limit(120s)
   var rng = random.new(each(0..8))
@@ -45,7 +45,7 @@ test "however one train's entries are spoiled, the others keep their days, seats
   for i, train in trains {
     if i == spoiled { continue }
     tab.click(css(".departures a", showing: train.service.title))
-    expect tab.texts(css(".day")) == ["Day 2"] and tab.count(css(".day .finished")) == 1
+    expect tab.texts(css(".day")) == ["Day 2"] and tab.count(css(".day .best")) == 1
     expect tab.count(css(".ride.seated")) == train.service.commuters
   }
 }
@@ -60,7 +60,7 @@ test "that's so for each piece of junk in each place" {
     diary = read(record_with(spoiled, entry => splice(entry, at % entry.size, 1, piece)))
       else panic("any text is read")
     expect diary.visited.filter(it => it.service != trains[spoiled].service) == others
-    expect diary.finished.filter(it => it.service != trains[spoiled].service) == others
+    expect diary.awards.filter(it => it.service != trains[spoiled].service) == others
     expect sound.drafts.all(it => it.train == trains[spoiled] or diary.drafts.has(it))
     if diary.drafts.size < 3 { expect diary.is_salvaged }
   }
@@ -69,7 +69,7 @@ test "that's so for each piece of junk in each place" {
 test "a record that's cut short keeps what came before the cut" {
   record = record_with(0, entry => entry)
   diary = read(record.first_bytes(record.size - 5)) else panic("any text is read")
-  expect diary.drafts.size == 3 and diary.finished == trains[..2] and diary.is_salvaged
+  expect diary.drafts.size == 3 and diary.awards == trains[..2] and diary.is_salvaged
 }
 
 test "another version's lists aren't taken for this one's" {
@@ -98,14 +98,14 @@ test "a train that this version doesn't know costs no other its work, and is men
   press_keys(tab, "h h")
   alter_record(tab, "early", "night", is_heard: each(false, true))
   tab.visit("/?train=dawn&day=1")
-  expect seated(tab).size == 4 and tab.count(css(".departures a:first-child .finished")) == 1
+  expect seated(tab).size == 4 and tab.count(css(".departures a:first-child .best")) == 1
   expect tab.is_visible(apology)
   tab.click(css(".departures a", showing: "Rush Hour"))
   tab.press("h")
   tab.reload()
   expect seated(tab).size == 1 and not tab.is_visible(apology)
   tab.click(css(".departures a", showing: "Dawn Shuttle"))
-  expect seated(tab).size == 4 and tab.count(css(".departures a:first-child .finished")) == 1
+  expect seated(tab).size == 4 and tab.count(css(".departures a:first-child .best")) == 1
   expect not tab.is_visible(apology)
 }
 

@@ -185,7 +185,7 @@ pub fn redo() {
 pub fn depart() -> Bool {
   put_down()
   if not change((edit it) => it.depart()) { return false }
-  diary.note_finish(@attempt)
+  diary.note_stars(@attempt)
   true
 }
 

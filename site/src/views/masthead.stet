@@ -51,5 +51,5 @@ view DayLink(train: Train?, label: Str, icon: icons.Drawing) {
 view Best(train: Train) {
   live stars = diary.best(train)
 
-  if @stars > 0 { <Rating class="finished" stars={@stars}/> }
+  if @stars > 0 { <Rating class="best" stars={@stars}/> }
 }

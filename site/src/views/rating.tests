@@ -108,7 +108,7 @@ test "undoing a hint that leaves the car empty ends it, unless it's redone" {
   expect depart(tab) == stars
 }
 
-test "an old tick is one star, and old seats count as hinted" {
+test "a puzzle solved before there were stars has one, and its seats count as hinted" {
   tab = open_saved(record_of(drafts: [old_draft(first, best_seats(first))], awards: [first]))
   expect stars_in(tab, ".day") == "1 star" and tab.count(css(".toast")) == 0
   expect depart(tab) == "1 star" and stars_in(tab, ".day") == "1 star"
