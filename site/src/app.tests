@@ -1,7 +1,8 @@
 // The page as a whole: going from train to train, and playing at random.
 import random
 import test_tabs { BrowserTab, css, open_tab, wait }
-import ./helpers/player { press_keys, rides, seated, stars_in }
+import ./helpers/player { notice, press_keys, rides, seated, stars_in, whereabouts }
+import ./rules/samples { link_to_a_solution }
 
 with test_tabs
 
@@ -9,6 +10,24 @@ test "the first train's commuters wait on the platform with their tickets" {
   tab = open_tab("/")
   expect tab.texts(css(".ticket")) == ["Terry A→B", "Val A→B", "Percy A→C", "Hank B→C"]
   expect tab.count(css(".tile")) == 15 and tab.count(css(".door")) == 1
+}
+
+test "the README's first puzzle is solved just as it shows" {
+  tab = open_tab("/?train=dawn&day=1")
+  if each(false, true) {
+    press_keys(tab, "h h")
+    tab.click("Clear")
+    tab.reload()
+  }
+
+  press_keys(tab, "n r r up right right")
+  press_keys(tab, "n up left left")
+  press_keys(tab, "n r r up up left")
+  press_keys(tab, "n r up right")
+  expect whereabouts(tab) == whereabouts(open_tab(link_to_a_solution, browser: "friend"))
+  expect notice(tab) == "Everyone fits, and everyone can reach a door. All aboard!"
+  tab.press("d")
+  expect tab.is_visible("Pause") and stars_in(tab, ".day") == "3 stars"
 }
 
 test "a shorter train opens at its first stretch, with nobody chosen" {
