@@ -1,5 +1,4 @@
 // Where things are on screens of every size, from a phone's to a wide desktop's.
-import json
 import test_tabs { BoundingBox, BrowserTab, css, open_tab, wait }
 import ./helpers/player { notice, open_seated, presence, press_keys }
 import ./helpers/record { open_saved, record_of, set_record }

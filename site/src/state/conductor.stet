@@ -40,7 +40,9 @@ fn advise() -> Advice {
     words.count_waiting(game.plan)
   }
 
-  if game.hand is some(hand) and not hand.is_chosen_by_hint and game.wish_of(hand.who) is some(wish) {
+  if game.hand is some(hand)
+      and not hand.is_chosen_by_hint
+      and game.wish_of(hand.who) is some(wish) {
     return Advice { text: "{news} {words.explain_wish(game.preview, wish)}" }
   }
 

@@ -28,7 +28,11 @@ pub live wishes = @attempt.wishes()
 pub live warns_of_hint = @attempt.warns_of_hint
 
 // A hint is news until its passenger is moved or let go, since either of those replaces the hand.
-pub live fresh_hint: Hint? = if @hand?.is_chosen_by_hint == true { @attempt.last_hint } else { none }
+pub live fresh_hint: Hint? = if @hand?.is_chosen_by_hint == true {
+  @attempt.last_hint
+} else {
+  none
+}
 
 // The stretch of track that the floor plan shows.
 pub var stretch = 0
